@@ -1,0 +1,17 @@
+# Notes
+
+## Open questions
+- **What is an "available" test?** Here it's a mix of two different liquids whose result the table
+  gives. The teacher may mark a pair `untested`. That pair is never pictured, and it might look like
+  anything, so it rules nothing out. What a liquid looks like by itself is never a clue.
+- **How small is "a small set"?** Here no tube is spare, but the set isn't always the smallest
+  possible. A puzzle that needs no trial and error is preferred to a shorter one that does.
+
+## Rules that must always hold
+1. Every tube shows what my table says for the two liquids that are really in those bottles.
+2. Exactly one labeling fits all the tubes, and it's the one in the key.
+3. If no test could tell some of my liquids apart, I'm told which, and no puzzle is made. A table
+   whose liquids can be told apart is never refused for that.
+4. The key never crosses out what a bottle really holds, and it ends with one liquid for each bottle.
+5. Every color is named in words, so the sheet works in black and white.
+6. The pupils' sheet doesn't give the answer away.

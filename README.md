@@ -1,0 +1,3 @@
+# The Unlabeled Bottles
+
+Makes logic puzzles in which pictured mixing results identify bottles that have lost their labels.
