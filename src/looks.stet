@@ -1,0 +1,130 @@
+// What is seen in a test tube. A tube's picture and its caption are both made from one Look, so
+// they can't disagree.
+import unicode
+
+pub table Hue | rgb: (u8, u8, u8) {
+  red         | (222, 52, 52)
+  pink        | (247, 140, 186)
+  orange      | (247, 148, 40)
+  yellow      | (250, 220, 60)
+  green       | (72, 176, 88)
+  turquoise   | (56, 200, 196)
+  blue        | (62, 124, 226)
+  purple      | (146, 84, 196)
+  brown       | (146, 98, 56)
+  black       | (44, 44, 48)
+  gray        | (156, 156, 160)
+  white       | (255, 255, 255)
+}
+
+pub type Shade = pale | plain | dark
+pub data Color { hue: Hue, shade: Shade = :plain }
+
+pub table Effect | synonyms: Str {
+  colorless      | "colourless clear"
+  cloudy         | "milky"
+  bubbles        | "bubbly fizz fizzes fizzy gas"
+  foam           | "foams foamy froth"
+  clumps         | "curdles curds lumps"
+  sediment       | "precipitate solid"
+  crystals       | ""
+  layers         | "separates"
+  gel            | "slime thickens"
+  glows          | "glow"
+  warm           | "hot"
+  cold           | "cool"
+}
+
+// The effects are in the order of Effect.all. The note is the teacher's own words, and isn't drawn.
+pub data Look { color: Color? = none, effects: List<Effect> = [], note: Text = "" }
+
+pub type Problem = empty | unknown_word(Text) | two_colors | shade_alone | bad_quotes
+
+const unchanged = ["no change", "no reaction", "nothing"]
+const filler_words = ["and", "with", "turns"]
+
+pub fn Color.words(self) -> Text {
+  if @shade is :plain { @hue.name } else { "{@shade.name} {@hue.name}" }
+}
+
+// Says all that the Look holds, in a form that `parse` reads back.
+pub fn Look.caption(self) -> Text {
+  var parts = List<Text>()
+  if @color is some(color) { parts.push(color.words()) }
+  for effect in @effects { parts.push(effect.name) }
+  if not @note.is_empty() { parts.push("\"{@note}\"") }
+  if parts.is_empty() { "no change" } else { parts.join(", ") }
+}
+
+// A puzzle mustn't turn on whether a note was typed with a capital.
+pub fn Look.is_same_as(self, other: Look) -> Bool {
+  @color == other.color
+    and @effects == other.effects
+    and unicode.name_key(@note) == unicode.name_key(other.note)
+}
+
+// Reads a description such as `pale pink with bubbles "smells sour"`.
+pub fn parse(description: Str) -> Look {
+  (unquoted, note) = split_note(description)
+  lowered = unicode.lower(unquoted).replace(",", " ")
+  words = unicode.words(lowered).filter(word => not filler_words.has(word))
+  if words.is_empty() and note.is_empty() { fail Problem.empty }
+  if unchanged.has(words.join(" ")) { return Look { note } }
+
+  var color: Color? = none, shade = Shade.plain, effects = List<Effect>()
+  for word in words {
+    if hue_named(word) is some(hue) {
+      if color is not none { fail Problem.two_colors }
+      color = Color { hue, shade }
+      shade = :plain
+    } else if shade is not :plain {
+      fail Problem.shade_alone
+    } else if shade_named(word) is some(named) {
+      shade = named
+    } else {
+      effects.push(effect_named(word) else fail Problem.unknown_word(word))
+    }
+  }
+
+  if shade is not :plain { fail Problem.shade_alone }
+  if color is not none and effects.has(:colorless) { fail Problem.two_colors }
+  Look { color, effects: Effect.all.filter(effect => effects.has(effect)), note }
+}
+
+// Returns the text outside the quotes, and the text inside them.
+fn split_note(description: Str) -> (Text, Text) {
+  straight = description.replace("“", "\"").replace("”", "\"")
+  match straight.split('"').list() {
+    [all] => (all, "")
+    [before, note, after] => ("{before} {after}", unicode.words(note).join(" "))
+    else => fail Problem.bad_quotes
+  }
+}
+
+fn hue_named(word: Str) -> Hue? {
+  if word == "grey" { :gray } else { Hue.from_name(word) }
+}
+
+table shade_named(word: Str) -> Shade? {
+  "pale" or "light" => :pale
+  "dark" or "deep"  => :dark
+  else              => none
+}
+
+fn effect_named(word: Str) -> Effect? {
+  Effect.all.first_where(effect => effect.name == word or effect.synonyms.words().has(word))
+}
+
+pub fn Problem.message(self) -> Text {
+  match self {
+    :empty => "say what is seen, or write \"no change\""
+    :two_colors => "a result can have only one color"
+    :shade_alone => "a shade such as pale or dark needs a color after it"
+    :bad_quotes => "a result can have one note, between a pair of double quotes"
+    :unknown_word(word) => {
+      hues = Hue.all.map(hue => hue.name).join(", ")
+      effects = Effect.all.map(effect => effect.name).join(", ")
+      "can't draw \"{word}\". Put your own words in double quotes, or use these: {hues}, {effects}"
+    }
+  }
+}

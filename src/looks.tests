@@ -1,0 +1,39 @@
+expect parse("no change") == Look {}
+expect parse("Nothing").caption() == "no change"
+expect parse("turns light grey and fizzes").caption() == "pale gray, bubbles"
+expect parse("“Smells  sour” pink").caption() == "pink, \"Smells sour\""
+
+test "two ways to say the same thing are one result" {
+  expect parse("foam, fizz, PINK").is_same_as(parse("pink with bubbles and foam"))
+  expect parse("\"Smells\"").is_same_as(parse("no change \"smells\""))
+  expect not parse("pink").is_same_as(parse("pale pink"))
+  expect not parse("pink").is_same_as(parse("pink \"slowly\""))
+}
+
+test "what can't be drawn faithfully is refused" {
+  expect parse(" ") fails :empty
+  expect parse("no bubbles") fails :unknown_word("no")
+  expect parse("#ff0000") fails :unknown_word("#ff0000")
+  expect parse(each("blue green", "colorless red")) fails :two_colors
+  expect parse(each("dark", "pale foam red")) fails :shade_alone
+  expect parse("red \"oops") fails :bad_quotes
+}
+
+test "every color is named in its caption" (effects: List<Effect>, note: Text) {
+  color = Color { hue: each(Hue.all), shade: each(Shade.all) }
+  expect Look { color, effects, note }.caption().contains(color.hue.name)
+}
+
+test "a caption alone tells a result from every other" (
+  color: Color?,
+  chosen: List<Effect>,
+  has_note: Bool,
+) {
+  effects = Effect.all.filter(effect => chosen.has(effect))
+  look = Look { color, effects, note: if has_note { "red, foam" } else { "" } }
+  if color is not none and effects.has(:colorless) {
+    expect parse(look.caption()) fails :two_colors
+  } else {
+    expect parse(look.caption()) == look
+  }
+}
