@@ -1,0 +1,112 @@
+// The text file in which a teacher writes her table. README.md describes it.
+import unicode
+import ./looks { Look }
+import ./reactions { Pair, Table }
+
+// Each message is one thing for the teacher to mend.
+pub data Mistakes { messages: List<Text> }
+
+type BadLine { message: Text }
+
+// What the file says about a pair.
+type Entry = seen(Look) | untested
+
+// What has been read so far.
+type Draft { liquids: List<Text> = [], entries: Map<Pair, Entry> = Map(), otherwise: Entry? = none }
+
+const start_hint = "begin with a line such as \"liquids: vinegar, milk, water\""
+
+pub fn parse(text: Str) -> Table {
+  var draft = Draft {}
+  for index, line in text.trim_prefix("\u{feff}").lines() {
+    draft.read_line(unicode.trim(line)) catch e {
+      fail Mistakes { messages: ["line {index + 1}: {e.message}"] }
+    }
+  }
+
+  draft.finish()
+}
+
+fn Draft.read_line(edit self, line: Str) {
+  if line.is_empty() or line.starts_with("#") { return }
+  if @liquids.is_empty() { return @read_liquids(line) }
+
+  (mixed, some(description)) = line.cut('=')
+    else fail BadLine { message: "expected a line such as \"vinegar + milk = white clumps\"" }
+
+  entry = parse_entry(description)
+  if key_of(mixed) == "otherwise" {
+    if @otherwise is not none { fail BadLine { message: "\"otherwise\" is given twice" } }
+    @otherwise = entry
+  } else {
+    pair = @pair_named(mixed)
+    if @entries.has(pair) { fail BadLine { message: "{tidy(mixed)} is given twice" } }
+    @entries[pair] = entry
+  }
+}
+
+fn Draft.read_liquids(edit self, line: Str) {
+  (heading, some(names)) = line.cut(':') else fail BadLine { message: start_hint }
+  if key_of(heading) != "liquids" { fail BadLine { message: start_hint } }
+
+  for typed in names.split(',') {
+    name = tidy(typed)
+    if name.is_empty() { fail BadLine { message: "a liquid's name is blank" } }
+    if name.has('=') or name.starts_with("#") {
+      fail BadLine { message: "a liquid's name can't contain = or begin with #" }
+    }
+
+    if @liquid_named(name) is not none { fail BadLine { message: "{name} is listed twice" } }
+    @liquids.push(name)
+  }
+
+  if @liquids.size < 2 {
+    fail BadLine { message: "list several liquids, with commas between" }
+  }
+}
+
+fn parse_entry(description: Str) -> Entry {
+  if key_of(description) == "untested" { return :untested }
+  :seen(looks.parse(description) catch problem { fail BadLine { message: problem.message() } })
+}
+
+// A name may have a plus of its own, as "Cu2+" does, so each plus is tried as the divider.
+fn Draft.pair_named(self, mixed: Str) -> Pair {
+  for at, byte in mixed.bytes {
+    if byte != '+' { continue }
+    first = @liquid_named(mixed[..at]) else continue
+    second = @liquid_named(mixed[at + 1..]) else continue
+    if first == second {
+      fail BadLine { message: "a mix needs two different liquids" }
+    }
+
+    return (min(first, second), max(first, second))
+  }
+
+  fail BadLine { message: "\"{tidy(mixed)}\" isn't two of the listed liquids with a + between" }
+}
+
+fn Draft.liquid_named(self, name: Str) -> Int? {
+  key = key_of(name)
+  @liquids.find_where(liquid => key_of(liquid) == key)
+}
+
+// A forgotten pair is a mistake, since a guess at it could contradict the real lesson.
+fn Draft.finish(self) -> Table {
+  if @liquids.is_empty() { fail Mistakes { messages: [start_hint] } }
+
+  var seen = Map<Pair, Look>(), messages = List<Text>()
+  for pair in reactions.pairs(@liquids.size) {
+    match @entries.get(pair) else @otherwise {
+      some(:seen(look)) => seen[pair] = look
+      some(:untested) => {}
+      none => messages.push("no result is given for {@liquids[pair.0]} + {@liquids[pair.1]}")
+    }
+  }
+
+  if not messages.is_empty() { fail Mistakes { messages } }
+  Table(@liquids, seen)
+}
+
+fn tidy(name: Str) -> Text { unicode.words(name).join(" ") }
+fn key_of(name: Str) -> Text { unicode.name_key(tidy(name)) }

@@ -1,0 +1,57 @@
+fn captions(table: Table) -> Text {
+  reactions.pairs(table.size())
+    .map(((first, second)) => {
+      if table.mix(first, second) is some(look) { table.looks[look].caption() } else { "?" }
+    })
+    .join("; ")
+}
+
+fn mistakes_in(text: Str) -> Text {
+  _ = parse(text) catch e { return e.messages.join("; ") }
+  "none"
+}
+
+test "names are matched in either order, and in any case and spacing" {
+  table = parse(
+    "\u{feff}# Mine\r\nLiquids: Lemon  juice, Cu2+, thé\r\n\r\nTHÉ+lemon juice = red\r\n"
+      + "Cu2+ + thé = untested\r\notherwise = fizz\r\n"
+  )
+  expect table.liquids == ["Lemon juice", "Cu2+", "thé"]
+  expect captions(table) == "bubbles; red; ?"
+  expect table.mix(2, 0) == table.mix(0, 2)
+}
+
+test "results that look the same count as one" {
+  table = parse("liquids: a, b, c\na + b = fizz\nb + c = bubbles\na + c = red")
+  expect table.mix(0, 1) == table.mix(1, 2)
+  expect table.mix(0, 1) != table.mix(0, 2)
+}
+
+test "mistakes in the list of liquids" {
+  expect mistakes_in("") == start_hint
+  expect mistakes_in("a + b = red") == "line 1: {start_hint}"
+  expect mistakes_in("liquids: a") == "line 1: list several liquids, with commas between"
+  expect mistakes_in("liquids: a,,b") == "line 1: a liquid's name is blank"
+  expect mistakes_in("liquids: a, b, A") == "line 1: A is listed twice"
+  expect mistakes_in("liquids: a, {each("#1", "pH=2")}")
+    == "line 1: a liquid's name can't contain = or begin with #"
+}
+
+test "mistakes in the results" {
+  (lines, message) = each(
+    ("a + b", "line 2: expected a line such as \"vinegar + milk = white clumps\""),
+    ("a + x = red", "line 2: \"a + x\" isn't two of the listed liquids with a + between"),
+    ("a + a = red", "line 2: a mix needs two different liquids"),
+    ("a + b = red blue", "line 2: a result can have only one color"),
+    ("a + b = red\nb + a = blue", "line 3: b + a is given twice"),
+    ("otherwise = red\notherwise = red", "line 3: \"otherwise\" is given twice"),
+    ("a + b = red", "no result is given for a + c; no result is given for b + c"),
+  )
+  expect mistakes_in("liquids: a, b, c\n{lines}") == message
+}
+
+test "a damaged file is read or refused, and never crashes" (position: u8, inserted: Text) {
+  text = "liquids: a, b, c\na + b = pale red \"note\"\notherwise = untested\n"
+  at = Int(position) % text.size
+  expect not mistakes_in("{text[..at]}{inserted}{text[at + 1..]}").is_empty()
+}
