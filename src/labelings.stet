@@ -1,0 +1,65 @@
+// What it means to solve a puzzle. A labeling is a list that gives the liquid in each bottle.
+import ./reactions { Table }
+
+// Two bottles were mixed, and this look was seen.
+pub data Tube { first: Int, second: Int, look: Int }
+
+// Each of `count` liquids is in exactly one of `count` bottles.
+pub spec fn is_labeling(labeling: [Int], count: Int) -> Bool {
+  labeling.size == count
+    and every liquid in labeling { 0 <= liquid < count }
+    and labeling.all_distinct(liquid => liquid)
+}
+
+pub proof fn uses_every_liquid(labeling: [Int], liquid: Int) {
+  require is_labeling(labeling, labeling.size), 0 <= liquid < labeling.size
+  claim labeling.has(liquid)
+
+  pigeonhole_in_range(labeling, held => held, 0, labeling.size)
+}
+
+pub spec fn explains(table: Table, labeling: [Int], tube: Tube) -> Bool {
+  0 <= tube.first < labeling.size
+    and 0 <= tube.second < labeling.size
+    and table.could_show(labeling[tube.first], labeling[tube.second], tube.look)
+}
+
+pub spec fn fits(table: Table, tubes: [Tube], labeling: [Int]) -> Bool {
+  is_labeling(labeling, table.size()) and every tube in tubes { explains(table, labeling, tube) }
+}
+
+// Stricter than `explains`, since the table has to list this very look.
+pub spec fn is_faithful(table: Table, labeling: [Int], tube: Tube) -> Bool {
+  0 <= tube.first < tube.second < labeling.size
+    and table.mix(labeling[tube.first], labeling[tube.second]) == tube.look
+}
+
+// Every test that's available, for bottles that are filled in this way.
+pub fn all_tubes(table: Table, labeling: [Int]) -> List<Tube> {
+  claim every tube in result { is_faithful(table, labeling, tube) }
+  claim every tube: Tube {
+    if is_faithful(table, labeling, tube) { result.has(tube) }
+  }
+
+  var tubes = List<Tube>()
+  for second in 0..labeling.size {
+    invariant every tube in tubes { is_faithful(table, labeling, tube) }
+    invariant every tube: Tube {
+      if is_faithful(table, labeling, tube) and tube.second < second { tubes.has(tube) }
+    }
+
+    for first in 0..second {
+      invariant every tube in tubes { is_faithful(table, labeling, tube) }
+      invariant every tube: Tube {
+        if is_faithful(table, labeling, tube) and (tube.second, tube.first) < (second, first) {
+          tubes.has(tube)
+        }
+      }
+
+      look = table.mix(labeling[first], labeling[second]) else continue
+      tubes.push(Tube { first, second, look })
+    }
+  }
+
+  tubes
+}

@@ -1,0 +1,81 @@
+// Small tables for tests, and a slow, obvious solver that tries every labeling.
+import random
+import ./labelings { Tube }
+import ./reactions { Table }
+import ./table_file
+
+type Count = Int where 2 <= it <= 6
+type Variety = Int where 1 <= it <= 4
+
+pub data Sample { seed: u32, count: Count, variety: Variety, has_untested: Bool }
+
+pub fn Sample.table(self) -> Table {
+  var rng = random.new(@seed)
+  var text = "liquids: {List.filled_by(@count, n => "L{n}").join(", ")}\n"
+  for first in 0..@count {
+    for second in 0..first {
+      seen = ["red", "foam", "nothing", "blue"][rng.below(@variety)]
+      is_untested = @has_untested and rng.below(6) == 0
+      text.add("L{first} + L{second} = {if is_untested { "untested" } else { seen }}\n")
+    }
+  }
+
+  table_file.parse(text)
+}
+
+pub fn Sample.shuffled(self) -> List<Int> {
+  var rng = random.stream(@seed, 1), labeling = List.filled_by(@count, n => Int(n))
+  rng.shuffle(edit labeling)
+  labeling
+}
+
+// Runs the test on tables of every size and variety.
+pub fn for_each_sample<E>(check_one: fn(Sample) fails E) {
+  for seed in 0..400 {
+    check_one(Sample {
+      seed: u32(seed),
+      count: 2 + seed % 5,
+      variety: 1 + seed % 4,
+      has_untested: seed % 3 == 0,
+    })
+  }
+}
+
+fn orders(count: Int) -> List<List<Int>> {
+  if count == 0 { return [[]] }
+  var all = List<List<Int>>()
+  for shorter in orders(count - 1) {
+    for at in 0..count {
+      var order = copy shorter
+      order.insert(at, count - 1)
+      all.push(order)
+    }
+  }
+
+  all
+}
+
+pub fn solutions(table: Table, tubes: [Tube]) -> List<List<Int>> {
+  orders(table.liquids.size).filter(order => tubes.all(tube => {
+    match table.mix(order[tube.first], order[tube.second]) {
+      some(look) => look == tube.look
+      none => true
+    }
+  }))
+}
+
+pub fn kitchen() -> Table {
+  table_file.parse("""
+    liquids: vinegar, soda, cabbage, water
+    vinegar + soda = bubbles
+    vinegar + cabbage = pink
+    soda + cabbage = blue
+    otherwise = no change
+    """)
+}
+
+// The tube that two bottles give if they hold these two liquids.
+pub fn tube(table: Table, bottles: (Int, Int), liquids: (Int, Int)) -> Tube {
+  look = table.mix(liquids.0, liquids.1) else panic("the pair is tested")
+  Tube { first: bottles.0, second: bottles.1, look }
+}
