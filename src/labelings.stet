@@ -28,6 +28,23 @@ pub spec fn fits(table: Table, tubes: [Tube], labeling: [Int]) -> Bool {
   is_labeling(labeling, table.size()) and every tube in tubes { explains(table, labeling, tube) }
 }
 
+// The same test as `fits`, for use at run time.
+pub fn is_fit(table: Table, tubes: [Tube], labeling: [Int]) -> Bool {
+  claim result == fits(table, tubes, labeling)
+
+  count = table.size()
+  if labeling.size != count { return false }
+  for bottle, liquid in labeling {
+    if not (0 <= liquid < count) or labeling[..bottle].has(liquid) { return false }
+  }
+
+  tubes.all(tube => {
+    0 <= tube.first < count
+      and 0 <= tube.second < count
+      and table.could_show(labeling[tube.first], labeling[tube.second], tube.look)
+  })
+}
+
 // Stricter than `explains`, since the table has to list this very look.
 pub spec fn is_faithful(table: Table, labeling: [Int], tube: Tube) -> Bool {
   0 <= tube.first < tube.second < labeling.size

@@ -1,0 +1,68 @@
+// Trial and error, for what deduction alone can't settle.
+import ./deduction { Cell, Grid, is_true }
+import ./labelings { Tube, fits, is_labeling }
+import ./reactions { Table }
+
+// Returns a labeling that fits the tubes, or none only if the grid allows no such labeling.
+pub fn find(table: Table, tubes: [Tube], start: Grid) -> List<Int>? {
+  claim if result is some(found) { fits(table, tubes, found) }
+  claim every labeling: List<Int> {
+    if fits(table, tubes, labeling) and start.allows(labeling) { result is not none }
+  }
+
+  var grid = copy start
+  _ = grid.deduce(table, tubes)
+  if is_dead_end(grid, table.size()) { return none }
+  if next_guess(grid, table.size()) is some(guess) {
+    return find(table, tubes, assuming(grid, guess)) else find(table, tubes, without(grid, guess))
+  }
+
+  settled = grid.open.map(cell => cell.liquid)
+  if not labelings.is_fit(table, tubes, settled) { panic("a settled grid fits the tubes") }
+  settled
+}
+
+// Whether a bottle has no liquid left, or a liquid has no bottle.
+fn is_dead_end(grid: Grid, count: Int) -> Bool {
+  claim every labeling: List<Int> {
+    if is_labeling(labeling, count) and grid.allows(labeling) { not result }
+  }
+
+  for number in 0..count {
+    prove every labeling: List<Int> {
+      if is_labeling(labeling, count) { labeling.has(number) }
+    } by {
+      labelings.uses_every_liquid(labeling, number)
+    }
+
+    if grid.of_bottle(number).is_empty() or grid.of_liquid(number).is_empty() { return true }
+  }
+
+  false
+}
+
+// A cell of the undecided bottle that has the fewest liquids left.
+fn next_guess(grid: Grid, count: Int) -> Cell? {
+  undecided =
+    List.filled_by(count, bottle => grid.of_bottle(bottle)).filter(cells => cells.size > 1)
+  fewest = try undecided.min_by(cells => cells.size)
+  fewest[0]
+}
+
+pub fn assuming(grid: Grid, guess: Cell) -> Grid {
+  claim every labeling: List<Int> {
+    if is_labeling(labeling, labeling.size) and grid.allows(labeling) and is_true(guess, labeling) {
+      result.allows(labeling)
+    }
+  }
+
+  Grid { open: grid.open.filter(cell => not cell.clashes_with(guess.bottle, guess.liquid)) }
+}
+
+pub fn without(grid: Grid, wrong: Cell) -> Grid {
+  claim every labeling: List<Int> {
+    if grid.allows(labeling) and not is_true(wrong, labeling) { result.allows(labeling) }
+  }
+
+  Grid { open: grid.open.filter(cell => cell != wrong) }
+}
