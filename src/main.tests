@@ -1,0 +1,42 @@
+// These run the real main on a simulated machine.
+import server/scenarios { CommandResult, run_command, write_file }
+
+const kitchen: Str = embed "../examples/kitchen.txt"
+
+const twins = """
+  liquids: vinegar, lemon juice, soda, water, salt water
+  vinegar + soda = bubbles
+  lemon juice + soda = fizzes
+  otherwise = no change
+  """
+
+const twins_report = """
+  bottles: no available test can tell vinegar and lemon juice apart
+  bottles: no available test can tell water and salt water apart
+  bottles: leave some of those out, or add a liquid that reacts differently with them
+
+  """
+
+fn with_tool(scene: fn()) {
+  scenarios.run(main, autostart: false, files: [("kitchen", kitchen), ("twins", twins)], scene)
+}
+
+test "check accepts a good table, and names the liquids that can't be told apart" with scenarios {
+  with_tool(() => {
+    expect run_command("check kitchen")
+      == CommandResult { stdout: "All 6 liquids can be told apart.\n" }
+    expect run_command("check twins") == CommandResult { exit_code: 1, stderr: twins_report }
+  })
+}
+
+test "a table that can't be read" with scenarios {
+  with_tool(() => {
+    expect run_command("check gone")
+      == CommandResult { exit_code: 2, stderr: "bottles: \"gone\": no such file or folder\n" }
+    expect run_command("check -", input: "liquids: a, b")
+      == CommandResult { exit_code: 2, stderr: "bottles: no result is given for a + b\n" }
+    write_file("latin", [u8(0xe9)])
+    expect run_command("check latin")
+      == CommandResult { exit_code: 2, stderr: "bottles: save the table as UTF-8 text\n" }
+  })
+}
