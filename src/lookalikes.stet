@@ -8,7 +8,15 @@ import ./labelings { Tube, all_tubes, fits }
 import ./reactions { Table }
 import ./search
 
-// The sets of liquids that can be taken for one another. A puzzle needs there to be none.
+// The names in each of the table's `groups`.
+pub data Found { groups: List<List<Text>> }
+
+pub fn refuse_any(table: Table) {
+  named = groups(table).map(group => group.map(liquid => table.liquids[liquid]))
+  if not named.is_empty() { fail Found { groups: named } }
+}
+
+// The sets of liquids that can be taken for one another.
 pub fn groups(table: Table) -> List<List<Int>> {
   every_test = all_tubes(table, List.filled_by(table.size(), liquid => Int(liquid)))
   var members = Map<Int, List<Int>>()

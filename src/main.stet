@@ -13,27 +13,25 @@ type Command =
 
 Command is cli.Cli
 
-// The names of each set of liquids that can be taken for one another.
-type Indistinguishable { groups: List<List<Text>> }
-
-// Only returns a table that a puzzle can be made from.
 fn read_table(file: cli.FileOrDash) -> Table {
   bytes = io.reader_or_stdin(file.path()).read_all()
   text = bytes.utf8() else fail table_file.Mistakes { messages: ["save the table as UTF-8 text"] }
-  table = table_file.parse(text)
-  groups = lookalikes.groups(table).map(group => group.map(liquid => table.liquids[liquid]))
-  if not groups.is_empty() { fail Indistinguishable { groups } }
-  table
+  table_file.parse(text)
+}
+
+fn check_table(table: Table) {
+  lookalikes.refuse_any(table)
+  Console.print("All {table.size()} liquids can be told apart.")
 }
 
 fn run(command: Command) {
   match command {
-    :check(file) => Console.print("All {read_table(file).size()} liquids can be told apart.")
+    :check(file) => check_table(read_table(file))
   }
 }
 
-fn Indistinguishable.messages(self) -> List<Text> {
-  var lines = @groups.map(names => "no available test can tell {wording.listed(names)} apart")
+fn describe_lookalikes(groups: [List<Text>]) -> List<Text> {
+  var lines = groups.map(names => "no available test can tell {wording.listed(names)} apart")
   lines.push("leave some of those out, or add a liquid that reacts differently with them")
   lines
 }
@@ -50,7 +48,7 @@ fn main() -> u8 {
   command = cli.read<Command>("bottles") catch e { return cli.report(e) }
   run(command) catch e {
     return match e {
-      Indistinguishable(liquids) => report(1, liquids.messages())
+      lookalikes.Found(found) => report(1, describe_lookalikes(found.groups))
       table_file.Mistakes(mistakes) => report(2, mistakes.messages)
       io.Error(error) => report(2, ["{error}"])
     }

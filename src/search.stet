@@ -22,6 +22,28 @@ pub fn find(table: Table, tubes: [Tube], start: Grid) -> List<Int>? {
   settled
 }
 
+// Whether the tubes rule out every labeling other than `answer`.
+pub fn has_no_rival(table: Table, tubes: [Tube], answer: [Int]) -> Bool {
+  require answer.size == table.size()
+  claim every labeling: List<Int> {
+    if result and fits(table, tubes, labeling) { labeling == answer }
+  }
+
+  var grid = Grid(table.size())
+  _ = grid.deduce(table, tubes)
+  for bottle, liquid in answer {
+    invariant every labeling: List<Int> {
+      every earlier in 0..bottle {
+        if fits(table, tubes, labeling) { labeling[earlier] == answer[earlier] }
+      }
+    }
+
+    if find(table, tubes, without(grid, Cell { bottle, liquid })) is not none { return false }
+  }
+
+  true
+}
+
 // Whether a bottle has no liquid left, or a liquid has no bottle.
 fn is_dead_end(grid: Grid, count: Int) -> Bool {
   claim every labeling: List<Int> {
@@ -59,7 +81,7 @@ pub fn assuming(grid: Grid, guess: Cell) -> Grid {
   Grid { open: grid.open.filter(cell => not cell.clashes_with(guess.bottle, guess.liquid)) }
 }
 
-pub fn without(grid: Grid, wrong: Cell) -> Grid {
+fn without(grid: Grid, wrong: Cell) -> Grid {
   claim every labeling: List<Int> {
     if grid.allows(labeling) and not is_true(wrong, labeling) { result.allows(labeling) }
   }

@@ -1,0 +1,39 @@
+// A finished puzzle. Only `make` can create one, so whatever is drawn keeps the claims below.
+import random
+import ./labelings { Tube, fits, is_faithful }
+import ./lookalikes
+import ./reactions { Table }
+import ./search
+import ./selection
+
+pub type Seed = Int where it >= 0
+
+pub type Puzzle {
+  pub readonly seed: Seed,
+  pub readonly table: Table,
+  pub readonly answer: List<Int>,  // The liquid in each bottle.
+  pub readonly tubes: List<Tube>,
+}
+  // Each tube shows what the table lists for the liquids that are really in its bottles.
+  claim every tube in @tubes { is_faithful(@table, @answer, tube) }
+  // The answer fits, and nothing else does.
+  claim fits(@table, @tubes, @answer)
+  claim every labeling: List<Int> {
+    if fits(@table, @tubes, labeling) { labeling == @answer }
+  }
+
+pub fn make(table: Table, seed: Seed) -> Puzzle {
+  claim if succeeds { identical(result.table, table) }
+
+  lookalikes.refuse_any(table)
+  var rng = random.new(seed), answer = List.filled_by(table.size(), liquid => Int(liquid))
+  rng.shuffle(edit answer)
+  tubes = selection.choose(table, answer, edit rng)
+
+  available = labelings.all_tubes(table, answer)
+  is_sound = tubes.all(tube => available.has(tube))
+    and labelings.is_fit(table, tubes, answer)
+    and search.has_no_rival(table, tubes, answer)
+  if not is_sound { panic("the chosen tubes identify every bottle") }
+  Puzzle { seed, table, answer, tubes }
+}
