@@ -10,7 +10,9 @@ pub fn large_tube(look: Look) -> Block {
 }
 
 pub fn small_tube(look: Look) -> Block {
-  layout.row([tube(look).scaled(36), layout.paragraph(look.caption(), :small, 54)], 2, :center)
+  var caption = layout.paragraph(look.caption(), :small, 60)
+  caption.width = max(caption.width, 60)  // So that the tubes in a table's column line up.
+  layout.row([tube(look).scaled(36), caption], 2, :center)
 }
 
 // The liquid fills x from 14 to 46, and y from 40 to 106.

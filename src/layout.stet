@@ -116,13 +116,14 @@ pub fn shelves(blocks: [Block], width: Int, gap: Int) -> Block {
 }
 
 // A ruled table. Each row and column is as large as its largest cell, with padding all around.
-pub fn ruled(rows: [List<Block>], padding: Int) -> Block {
+pub fn ruled(rows: [List<Block>], padding: Int, min_width: Int = 0) -> Block {
   widths = List.filled_by(rows[0].size, index => widest(rows.map(cells => cells[index])))
+  extra_width = max(2 * padding, (min_width - widths.sum()) / widths.size)
   var lines = List<Block>()
   for cells in rows {
     height = tallest(cells) + 2 * padding
     boxes = List.filled_by(cells.size, index => {
-      cells[index].centered_in(widths[index] + 2 * padding, height).framed()
+      cells[index].centered_in(widths[index] + extra_width, height).framed()
     })
 
     lines.push(row(boxes, 0))

@@ -14,7 +14,7 @@ pub table Hue | rgb: (u8, u8, u8) {
   brown       | (146, 98, 56)
   black       | (44, 44, 48)
   gray        | (156, 156, 160)
-  white       | (255, 255, 255)
+  white       | (245, 243, 234)  // A little darker than the paper.
 }
 
 pub type Shade = pale | plain | dark

@@ -3,15 +3,31 @@ import cli
 import io
 import system
 import ./lookalikes
+import ./puzzles { Seed }
 import ./reactions { Table }
+import ./sheet
 import ./table_file
 import ./wording
 
 // Makes logic puzzles in which mixing results identify bottles that have lost their labels.
 type Command =
+  | make(Make)                    // save a puzzle as puzzle.svg
   | check(table: cli.FileOrDash)  // say whether a table's liquids can all be told apart
 
+data Make {
+  table: cli.FileOrDash,  // your reaction table
+  seed: Seed?,            // a puzzle's number, to make that puzzle again
+  out: cli.File,          // the folder to save in
+}
+
 Command is cli.Cli
+
+Make is cli.Cli {
+  table as "TABLE", seed as "-s --seed", out as "-o --out FOLDER"
+}
+
+// It's printed on the pages, so it's kept short.
+fn fresh_seed() -> Seed { Random.below(1_000_000) }
 
 fn read_table(file: cli.FileOrDash) -> Table {
   bytes = io.reader_or_stdin(file.path()).read_all()
@@ -24,8 +40,19 @@ fn check_table(table: Table) {
   Console.print("All {table.size()} liquids can be told apart.")
 }
 
+fn make_puzzle(options: Make) {
+  seed = options.seed else fresh_seed()
+  puzzle = puzzles.make(read_table(options.table), seed)
+
+  folder = options.out.path()
+  io.make_folders(folder)
+  io.save("{folder}/puzzle.svg", sheet.draw(puzzle.table, puzzle.tubes, seed))
+  Console.print("Puzzle {seed} has {puzzle.table.size()} bottles and {puzzle.tubes.size} tubes.")
+}
+
 fn run(command: Command) {
   match command {
+    :make(options) => make_puzzle(options)
     :check(file) => check_table(read_table(file))
   }
 }

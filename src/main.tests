@@ -1,5 +1,5 @@
 // These run the real main on a simulated machine.
-import server/scenarios { CommandResult, run_command, write_file }
+import server/scenarios { CommandResult, read_file, run_command, write_file }
 
 const kitchen: Str = embed "../examples/kitchen.txt"
 
@@ -38,5 +38,25 @@ test "a table that can't be read" with scenarios {
     write_file("latin", [u8(0xe9)])
     expect run_command("check latin")
       == CommandResult { exit_code: 2, stderr: "bottles: save the table as UTF-8 text\n" }
+  })
+}
+
+fn saved(path: Str) -> Text { read_file(path) else panic("the file was saved") }
+
+test "make saves a puzzle, which its number makes again" with scenarios {
+  with_tool(() => {
+    first = run_command("make kitchen -o first")
+    seed = first.stdout.words().get(1) else panic("the number is printed")
+    expect run_command("make kitchen -o again --seed {seed}")
+      == CommandResult { stdout: first.stdout }
+    expect saved("first/puzzle.svg").contains(">Puzzle {seed}<")
+    expect saved("first/puzzle.svg") == saved("again/puzzle.svg")
+  })
+}
+
+test "liquids that can't be told apart are reported in place of a puzzle" with scenarios {
+  with_tool(() => {
+    expect run_command("make twins -o out") == CommandResult { exit_code: 1, stderr: twins_report }
+    expect read_file("out/puzzle.svg") is none
   })
 }

@@ -9,3 +9,11 @@ pub fn listed(items: [Text], conjunction: Str = "and") -> Text {
 
 expect listed(["a"]) == "a"
 expect listed(["a", "b", "c"], "or") == "a, b or c"
+
+// Bottles are lettered like a spreadsheet's columns.
+pub fn letter(bottle: Int) -> Text {
+  last = "{Char(u8('A') + u8(bottle % 26))}"
+  if bottle < 26 { last } else { letter(bottle / 26 - 1) + last }
+}
+
+expect [0, 25, 26, 702].map(bottle => letter(bottle)) == ["A", "Z", "AA", "AAA"]
