@@ -2,16 +2,18 @@
 import cli
 import io
 import system
+import ./key
 import ./lookalikes
 import ./puzzles { Seed }
 import ./reactions { Table }
+import ./selection
 import ./sheet
 import ./table_file
 import ./wording
 
 // Makes logic puzzles in which mixing results identify bottles that have lost their labels.
 type Command =
-  | make(Make)                    // save a puzzle as puzzle.svg
+  | make(Make)                    // save a puzzle as puzzle.svg, and its key as key.svg
   | check(table: cli.FileOrDash)  // say whether a table's liquids can all be told apart
 
 data Make {
@@ -43,11 +45,21 @@ fn check_table(table: Table) {
 fn make_puzzle(options: Make) {
   seed = options.seed else fresh_seed()
   puzzle = puzzles.make(read_table(options.table), seed)
+  sheet_page = sheet.draw(puzzle.table, puzzle.tubes, seed)
+  key_page = key.draw(puzzle)
 
+  // The key goes first, so that a failed save can't leave a new sheet that has no key.
   folder = options.out.path()
   io.make_folders(folder)
-  io.save("{folder}/puzzle.svg", sheet.draw(puzzle.table, puzzle.tubes, seed))
+  io.save("{folder}/key.svg", key_page)
+  io.save("{folder}/puzzle.svg", sheet_page)
+
   Console.print("Puzzle {seed} has {puzzle.table.size()} bottles and {puzzle.tubes.size} tubes.")
+  if selection.method_for(puzzle.table, puzzle.tubes) is :trial {
+    Console.print("This table makes a hard puzzle, which needs some trial and error.")
+  }
+
+  Console.print("Saved puzzle.svg and key.svg in {options.out.text()}")
 }
 
 fn run(command: Command) {

@@ -48,9 +48,11 @@ test "make saves a puzzle, which its number makes again" with scenarios {
     first = run_command("make kitchen -o first")
     seed = first.stdout.words().get(1) else panic("the number is printed")
     expect run_command("make kitchen -o again --seed {seed}")
-      == CommandResult { stdout: first.stdout }
-    expect saved("first/puzzle.svg").contains(">Puzzle {seed}<")
-    expect saved("first/puzzle.svg") == saved("again/puzzle.svg")
+      == CommandResult { stdout: first.stdout.replace("in first", "in again") }
+    for page in ["puzzle.svg", "key.svg"] {
+      expect saved("first/{page}").contains(">Puzzle {seed}<")
+      expect saved("first/{page}") == saved("again/{page}")
+    }
   })
 }
 
