@@ -44,12 +44,14 @@ fn state_mixes(puzzle: Puzzle, tube: Tube, pairs: [Pair]) -> Text {
   index = puzzle.tubes.find(tube) else panic("a reason uses one of the puzzle's tubes")
   mixes = pairs.filter(((first, second)) => first < second or not pairs.has((second, first)))
   choices = if mixes.size > most_mixes_listed {
-    "one of {mixes.size} mixes in the table"
+    "{mixes.size} mixes"
   } else {
     listed(mixes.map(pair => puzzle.table.pair_name(pair)), "or")
   }
 
-  "Tube {index + 1} ({letter(tube.first)} + {letter(tube.second)}) can only be {choices}."
+  bottles = "{letter(tube.first)} + {letter(tube.second)}"
+  seen = puzzle.table.looks[tube.look].caption()
+  "Tube {index + 1} ({bottles}) shows {seen}. Of the choices left, only {choices} could do that."
 }
 
 table Verb    | words: Str {
@@ -81,7 +83,7 @@ fn conclude(table: Table, edit grid: Grid, crossed: [Cell]) -> Text {
 fn briefest_finding(table: Table, left: [Cell], lost: [Cell]) -> Finding {
   verb: Verb = if left.size == 1 {
     :must_be
-  } else if left.size < lost.size {
+  } else if left.size <= lost.size {
     :can_only_be
   } else {
     :cannot_be

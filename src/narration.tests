@@ -6,7 +6,7 @@ test "a conclusion names what's left or what's lost, whichever is shorter" {
   expect conclude(model.kitchen(), edit grid, crossed.map(((bottle, liquid)) => Cell {
     bottle,
     liquid,
-  })) == "So A is cabbage; B can't be cabbage or water; C and D can't be cabbage."
+  })) == "So A is cabbage; B can only be vinegar or soda; C and D can't be cabbage."
 }
 
 test "each kind of reason" {
@@ -17,7 +17,8 @@ test "each kind of reason" {
 
   mixes = state_reason(puzzle, :mix(puzzle.tubes[1], [(0, 3), (3, 0), (3, 1)]))
   expect mixes.starts_with("Tube 2 (")
-  expect mixes.ends_with(") can only be vinegar + water or water + soda.")
+  expect mixes.contains(") shows {puzzle.table.looks[puzzle.tubes[1].look].caption()}. ")
+  expect mixes.ends_with("Of the choices left, only vinegar + water or water + soda could do that.")
 }
 
 test "the words identify each bottle, and never as the wrong liquid" {
