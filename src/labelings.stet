@@ -80,3 +80,8 @@ pub fn all_tubes(table: Table, labeling: [Int]) -> List<Tube> {
 
   tubes
 }
+
+// The same, with liquid 0 in bottle 0 and so on.
+pub fn every_test(table: Table) -> List<Tube> {
+  all_tubes(table, List.filled_by(table.size(), liquid => Int(liquid)))
+}

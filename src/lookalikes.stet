@@ -4,7 +4,7 @@
 // four rows differ, yet swapping both the acids and the bases changes nothing that's seen. So this
 // puts liquid 0 in bottle 0 and so on, makes every test, and looks for other labelings that fit.
 import ./deduction { Cell, Grid }
-import ./labelings { Tube, all_tubes, fits }
+import ./labelings { Tube, fits }
 import ./reactions { Table }
 import ./search
 
@@ -18,9 +18,8 @@ pub fn refuse_any(table: Table) {
 
 // The sets of liquids that can be taken for one another.
 pub fn groups(table: Table) -> List<List<Int>> {
-  every_test = all_tubes(table, List.filled_by(table.size(), liquid => Int(liquid)))
   var members = Map<Int, List<Int>>()
-  for liquid, leader in group_leaders(table, every_test) {
+  for liquid, leader in group_leaders(table, labelings.every_test(table)) {
     members.get_or_insert(leader, []).push(liquid)
   }
 

@@ -24,7 +24,7 @@ test "the liquids reported are those that trying every labeling can get wrong" {
   model.for_each_sample(sample => {
     table = sample.table()
     truth = sample.shuffled()
-    solutions = model.solutions(table, all_tubes(table, truth))
+    solutions = model.solutions(table, labelings.all_tubes(table, truth))
     reported = groups(table)
     for bottle, liquid in truth {
       group = reported.first_where(members => members.has(liquid))

@@ -2,6 +2,7 @@
 import cli
 import io
 import system
+import ./invention { LiquidCount, invent }
 import ./key
 import ./lookalikes
 import ./puzzles { Seed }
@@ -15,18 +16,29 @@ import ./wording
 type Command =
   | make(Make)                    // save a puzzle as puzzle.svg, and its key as key.svg
   | check(table: cli.FileOrDash)  // say whether a table's liquids can all be told apart
+  | invent(Invent)                // print a made-up table, to use or to edit
 
 data Make {
-  table: cli.FileOrDash,  // your reaction table
-  seed: Seed?,            // a puzzle's number, to make that puzzle again
-  out: cli.File,          // the folder to save in
+  table: cli.FileOrDash?,  // your reaction table, or leave it out to have one invented
+  liquids: LiquidCount?,   // how many liquids to invent, from 3 to 16 (default: 5)
+  seed: Seed?,             // a puzzle's number, to make that puzzle again
+  out: cli.File,           // the folder to save in
+} where table is none or liquids is none, "give a TABLE or --liquids, but not both"
+
+data Invent {
+  liquids: LiquidCount = usual_count,  // how many liquids, from 3 to 16
+  seed: Seed?,                         // a number that gives the same table each time
 }
+
+const usual_count = 5
 
 Command is cli.Cli
 
 Make is cli.Cli {
-  table as "TABLE", seed as "-s --seed", out as "-o --out FOLDER"
+  table as "TABLE", liquids as "-n --liquids", seed as "-s --seed", out as "-o --out FOLDER"
 }
+
+Invent is cli.Cli { liquids as "-n --liquids", seed as "-s --seed" }
 
 // It's printed on the pages, so it's kept short.
 fn fresh_seed() -> Seed { Random.below(1_000_000) }
@@ -44,7 +56,12 @@ fn check_table(table: Table) {
 
 fn make_puzzle(options: Make) {
   seed = options.seed else fresh_seed()
-  puzzle = puzzles.make(read_table(options.table), seed)
+  table = match options.table {
+    some(file) => read_table(file)
+    none => invent(options.liquids else usual_count, seed)
+  }
+
+  puzzle = puzzles.make(table, seed)
   sheet_page = sheet.draw(puzzle.table, puzzle.tubes, seed)
   key_page = key.draw(puzzle)
 
@@ -62,10 +79,17 @@ fn make_puzzle(options: Make) {
   Console.print("Saved puzzle.svg and key.svg in {options.out.text()}")
 }
 
+fn print_invented(options: Invent) {
+  seed = options.seed else fresh_seed()
+  text = table_file.format(invent(options.liquids, seed))
+  io.with_stdout(add => add("# Invented from seed {seed}. This isn't real chemistry.\n{text}"))
+}
+
 fn run(command: Command) {
   match command {
     :make(options) => make_puzzle(options)
     :check(file) => check_table(read_table(file))
+    :invent(options) => print_invented(options)
   }
 }
 

@@ -62,3 +62,23 @@ test "liquids that can't be told apart are reported in place of a puzzle" with s
     expect read_file("out/puzzle.svg") is none
   })
 }
+
+test "make invents the same table that invent prints" with scenarios {
+  with_tool(() => {
+    table = run_command("invent -n 4 -s 9").stdout
+    expect run_command("make - -s 9 -o piped", input: table).exit_code == 0
+    expect run_command("make -n 4 -s 9 -o direct").stdout.starts_with("Puzzle 9 has 4 bottles")
+    expect saved("piped/puzzle.svg") == saved("direct/puzzle.svg")
+    expect run_command("make -o plain").stdout.contains("has 5 bottles")
+  })
+}
+
+test "options that make no sense are refused" with scenarios {
+  with_tool(() => {
+    for options in ["-n 2", "-n 17", "--seed=-1", "kitchen -n 4"] {
+      expect run_command("make {options} -o out").exit_code == 2
+    }
+
+    expect read_file("out/key.svg") is none
+  })
+}

@@ -27,6 +27,16 @@ pub fn parse(text: Str) -> Table {
   draft.finish()
 }
 
+pub fn format(table: Table) -> Text {
+  var text = "liquids: {table.liquids.join(", ")}\n\n"
+  for pair in reactions.pairs(table.size()) {
+    seen = table.mix(pair.0, pair.1).map(look => table.looks[look].caption())
+    text.add("{table.pair_name(pair)} = {seen else "untested"}\n")
+  }
+
+  text
+}
+
 fn Draft.read_line(edit self, line: Str) {
   if line.is_empty() or line.starts_with("#") { return }
   if @liquids.is_empty() { return @read_liquids(line) }

@@ -1,3 +1,5 @@
+import ./model
+
 fn captions(table: Table) -> Text {
   reactions.pairs(table.size())
     .map(((first, second)) => {
@@ -54,4 +56,8 @@ test "a damaged file is read or refused, and never crashes" (position: u8, inser
   text = "liquids: a, b, c\na + b = pale red \"note\"\notherwise = untested\n"
   at = Int(position) % text.size
   expect not mistakes_in("{text[..at]}{inserted}{text[at + 1..]}").is_empty()
+}
+
+test "a table that's written out reads back the same" (sample: model.Sample) {
+  expect parse(format(sample.table())) == sample.table()
 }
