@@ -33,12 +33,17 @@ pub fn has_no_rival(table: Table, tubes: [Tube], answer: [Int]) -> Bool {
   _ = grid.deduce(table, tubes)
   for bottle, liquid in answer {
     invariant every labeling: List<Int> {
+      if fits(table, tubes, labeling) { grid.allows(labeling) }
+    }
+
+    invariant every labeling: List<Int> {
       every earlier in 0..bottle {
         if fits(table, tubes, labeling) { labeling[earlier] == answer[earlier] }
       }
     }
 
     if find(table, tubes, without(grid, Cell { bottle, liquid })) is not none { return false }
+    grid = assuming(grid, Cell { bottle, liquid })  // This shortens the searches that follow.
   }
 
   true

@@ -5,10 +5,12 @@ import ./labelings { Tube }
 import ./reactions { Table }
 import ./search
 
-// What a pupil has to use to finish a puzzle.
-pub type Method = deduction | trial
-
-const attempts = 40
+// What a pupil has to use to finish a puzzle, and how many sets of tubes are tried for one. Judging
+// a set by trial and error takes far longer.
+pub table Method | attempts: Int {
+  deduction      | 40
+  trial          | 5
+}
 
 pub fn method_for(table: Table, tubes: [Tube]) -> Method {
   if cells_left(Grid(table.size()), table, tubes) == table.size() { :deduction } else { :trial }
@@ -25,7 +27,7 @@ pub fn choose(table: Table, answer: [Int], edit rng: random.Rng) -> List<Tube> {
   available = labelings.all_tubes(table, answer)
   method = method_for(table, available)
   var best = copy available
-  for _ in 0..attempts {
+  for _ in 0..method.attempts {
     chosen = without_spares(rare_first(available, edit rng), tubes => match method {
       :deduction => method_for(table, tubes) is :deduction
       :trial => search.has_no_rival(table, tubes, answer)
