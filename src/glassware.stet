@@ -81,12 +81,12 @@ fn picture_of(effect: Effect) -> Html {
         M20 88q0-7 7-5q7-2 7 4q2 7-6 7q-8 1-8-6Z'/>
       """
     :sediment => """
-      <path d='M14 88q8-6 16-2t16 0v4a16 16 0 0 1-32 0Z' fill='#000' fill-opacity='0.2'/>
+      <path d='M14 88q8-6 16-2t16 0' stroke-width='2'/>
       <path d='M20 92h22M23 96h16M26 101h10' stroke-width='2' stroke-dasharray='0 5'/>
       """
     :crystals =>
       "<path d='M23 79l5 8l-5 8l-5-8ZM36 72l6 10l-6 10l-6-10ZM31 91l4 6l-4 6l-4-6Z' fill='#fff'/>"
-    :layers => "<path d='M14 40H46V66H14Z' fill='#fff' fill-opacity='0.55'/><path d='M14 66H46' stroke-width='2'/>"
+    :layers => "<path d='M14 53l13-13M14 66l26-26M27 66l19-19M40 66l6-6'/><path d='M14 66H46' stroke-width='2'/>"
     :gel => """
       <path d='M18 62q6-7 12 0t12 0M18 76q6-7 12 0t12 0M18 90q6-7 12 0t12 0' stroke-width='4'/>
       <path d='M18 62q6-7 12 0t12 0M18 76q6-7 12 0t12 0M18 90q6-7 12 0t12 0' stroke='#fff' stroke-width='2'/>

@@ -56,7 +56,7 @@ fn tube_rack(table: Table, tubes: [Tube]) -> Block {
 
 fn work_area(table: Table) -> Block {
   grid = figures.identity_grid(table, _ => Block { width: 24, height: 24 })
-  labels = List.filled(table.size(), Block { width: 120, height: 26 }.framed())
+  labels = List.filled(table.size(), Block { width: 112, height: 26 }.framed())
   room_beside = page_width - grid.width - 30
   if room_beside >= page_width / 2 {
     layout.row([grid, figures.bottle_shelf(labels, room_beside)], 30, :center)
