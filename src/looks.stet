@@ -21,18 +21,18 @@ pub type Shade = pale | plain | dark
 pub data Color { hue: Hue, shade: Shade = :plain }
 
 pub table Effect | synonyms: Str {
-  colorless      | "colourless clear"
+  colorless      | "colourless"
   cloudy         | "milky"
   bubbles        | "bubbly fizz fizzes fizzy gas"
   foam           | "foams foamy froth"
   clumps         | "curdles curds lumps"
-  sediment       | "precipitate solid"
+  sediment       | "precipitate"
   crystals       | ""
   layers         | "separates"
   gel            | "slime thickens"
   glows          | "glow"
-  warm           | "hot"
-  cold           | "cool"
+  warm           | "warms"
+  cold           | "cools"
 }
 
 // The effects are in the order of Effect.all. The note is the teacher's own words, and isn't drawn.

@@ -13,6 +13,8 @@ test "two ways to say the same thing are one result" {
 test "what can't be drawn faithfully is refused" {
   expect parse(" ") fails :empty
   expect parse("no bubbles") fails :unknown_word("no")
+  expect parse("hot pink") fails :unknown_word("hot")
+  expect parse("solid blue") fails :unknown_word("solid")
   expect parse("#ff0000") fails :unknown_word("#ff0000")
   expect parse(each("blue green", "colorless red")) fails :two_colors
   expect parse(each("dark", "pale foam red")) fails :shade_alone
