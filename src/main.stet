@@ -20,13 +20,13 @@ type Command =
 
 data Make {
   table: cli.FileOrDash?,  // your reaction table, or leave it out to have one invented
-  liquids: LiquidCount?,   // how many liquids to invent, from 3 to 16 (default: 5)
+  liquids: LiquidCount?,   // how many liquids to invent (default: 5)
   seed: Seed?,             // a puzzle's number, to make that puzzle again
   out: cli.File,           // the folder to save in
 } where table is none or liquids is none, "give a TABLE or --liquids, but not both"
 
 data Invent {
-  liquids: LiquidCount = usual_count,  // how many liquids, from 3 to 16
+  liquids: LiquidCount = usual_count,  // how many liquids
   seed: Seed?,                         // a number that gives the same table each time
 }
 

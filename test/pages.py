@@ -1,0 +1,33 @@
+#!/usr/bin/env python3
+"""Runs the built program on small, large and awkward tables, and parses its pages as XML."""
+import os
+import subprocess
+import xml.etree.ElementTree as xml
+
+
+def make(*options, table=""):
+    """Returns the lines of text on the sheet and on the key."""
+    command = [os.environ["PROGRAM"], "make", *options, "--seed", "1", "--out", "pages"]
+    subprocess.run(command, input=table.encode(), check=True, timeout=50)
+    pages = [xml.parse(f"pages/{name}.svg") for name in ("puzzle", "key")]
+    return [[line.text for line in page.iter("{http://www.w3.org/2000/svg}text")] for page in pages]
+
+
+def chain(names):
+    """A table in which each liquid reacts only with the next, in a way of its own."""
+    mixes = [f'{a} + {b} = red "{n}"' for n, (a, b) in enumerate(zip(names, names[1:]))]
+    return "\n".join([f"liquids: {', '.join(names)}", *mixes, "otherwise = no change"])
+
+
+for lines in make("--liquids", "3"):
+    assert "C" in lines and "D" not in lines
+
+for lines in make("--liquids", "16"):
+    assert "P" in lines and "Q" not in lines
+
+for lines in make("-", table=chain([f"liquid{n}" for n in range(28)])):
+    assert "AB" in lines and "liquid27" in lines
+
+awkward = ["<script>", "R&D's", "Cu2+", "thé", "x" * 200]
+for lines in make("-", table=chain(awkward + ["bell\a"])):
+    assert all(name in lines for name in awkward)
