@@ -46,17 +46,7 @@ pub fn Grid.new(count: Int) -> Grid {
       if 0 <= cell.bottle < bottle and 0 <= cell.liquid < count { open.has(cell) }
     }
 
-    for liquid in 0..count {
-      invariant every cell: Cell {
-        if 0 <= cell.bottle
-            and 0 <= cell.liquid < count
-            and (cell.bottle, cell.liquid) < (bottle, liquid) {
-          open.has(cell)
-        }
-      }
-
-      open.push(Cell { bottle, liquid })
-    }
+    for liquid in 0..count { open.push(Cell { bottle, liquid }) }
   }
 
   Grid { open }
@@ -125,7 +115,6 @@ fn Grid.pairs_for(self, table: Table, tube: Tube) -> List<Pair> {
     invariant lists_all(pairs, table, tube.look, firsts[..done], seconds)
 
     for at, second in seconds {
-      invariant lists_all(pairs, table, tube.look, firsts[..done], seconds)
       invariant lists_all(pairs, table, tube.look, [first], seconds[..at])
 
       if table.could_show(first.liquid, second.liquid, tube.look) {

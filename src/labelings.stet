@@ -60,13 +60,7 @@ pub fn all_tubes(table: Table, labeling: [Int]) -> List<Tube> {
 
   var tubes = List<Tube>()
   for second in 0..labeling.size {
-    invariant every tube in tubes { is_faithful(table, labeling, tube) }
-    invariant every tube: Tube {
-      if is_faithful(table, labeling, tube) and tube.second < second { tubes.has(tube) }
-    }
-
     for first in 0..second {
-      invariant every tube in tubes { is_faithful(table, labeling, tube) }
       invariant every tube: Tube {
         if is_faithful(table, labeling, tube) and (tube.second, tube.first) < (second, first) {
           tubes.has(tube)

@@ -37,9 +37,6 @@ fn group_leaders(table: Table, tubes: [Tube]) -> List<Int> {
   var grid = Grid(table.size()), leaders = List.filled_by(table.size(), liquid => Int(liquid))
   _ = grid.deduce(table, tubes)
   for bottle in 0..table.size() {
-    invariant is_grouped(table, tubes, leaders, (bottle, 0))
-    invariant is_in_order(leaders) or has_mix_up(table, tubes)
-
     for liquid in 0..table.size() {
       invariant is_grouped(table, tubes, leaders, (bottle, liquid))
       invariant is_in_order(leaders) or has_mix_up(table, tubes)
