@@ -1,6 +1,5 @@
 // Pictures of test tubes and bottles. This is the only module that paints in color, and it only
 // gives out a tube together with its caption, so a color is always named in words.
-import arrays
 import markup
 import ./layout { Block }
 import ./looks { Color, Effect, Look }
@@ -36,7 +35,7 @@ const clear_liquid: Html = "<path d='M14 40H46M19 45h9m5 0h8M24 49h11' stroke='#
 
 fn colored_liquid(color: Color) -> Html {
   (red, green, blue) = color.hue.rgb
-  [r, g, b] = arrays.map([red, green, blue], channel => shaded(channel, color.shade))
+  (r, g, b) = (shaded(red, color.shade), shaded(green, color.shade), shaded(blue, color.shade))
   "<path d='M14 40V90a16 16 0 0 0 32 0V40Z' style='fill: rgb({r}, {g}, {b})'/>"
 }
 
