@@ -15,3 +15,15 @@
 4. The key never crosses out what a bottle really holds, and it ends with one liquid for each bottle.
 5. Every color is named in words, so the sheet works in black and white.
 6. The pupils' sheet doesn't give the answer away.
+
+## Other rules
+- A spare tube is one that the puzzle could lose and still be solved by the same method.
+- `make` says when a table can't be solved without trial and error. An invented table always can.
+- Results are compared by what's seen, so `fizzes, pink` is `pink with bubbles`, and both are printed
+  as "pink, bubbles". A word that can't be drawn is refused unless it's in quotes.
+- Names and quoted words are compared without regard to case or extra spaces.
+- A liquid's name can't contain a comma or `=`, or begin with `#`.
+- Every shuffle is equally likely, even the one that leaves the bottles in the table's order.
+- Invented liquids have fantasy names, and there are 3 to 16 of them. A teacher's table may have any
+  number from 3 up, and the bottle after Z is AA.
+- `make` replaces `key.svg` and then `puzzle.svg` in its folder, without asking.
