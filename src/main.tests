@@ -1,5 +1,6 @@
 // These run the real main on a simulated machine.
 import server/scenarios { CommandResult, read_file, run_command, write_file }
+import ./reading
 
 const kitchen: Str = embed "../examples/kitchen.txt"
 
@@ -56,10 +57,43 @@ test "make saves a puzzle, which its number makes again" with scenarios {
   })
 }
 
+test "puzzle.svg is the pupils' sheet, and key.svg is the key to that sheet" with scenarios {
+  with_tool(() => {
+    puzzle = puzzles.make(table_file.parse(kitchen), 1)
+    _ = run_command("make -s 2 -o out")  // An earlier lesson's pages are replaced.
+    expect run_command("make kitchen -s 1 -o out") == CommandResult {
+      stdout: "Puzzle 1 has 6 bottles and 4 tubes.\nSaved puzzle.svg and key.svg in out\n",
+    }
+
+    expect saved("out/puzzle.svg") == sheet.draw(puzzle.table, puzzle.tubes, 1)
+    expect saved("out/key.svg") == key.draw(puzzle)
+    expect reading.lines_of(saved("out/puzzle.svg"))[0] == "The Unlabeled Bottles"
+    expect reading.lines_of(saved("out/key.svg"))[0] == "The Unlabeled Bottles: Key"
+  })
+}
+
+test "a sheet isn't saved if its key can't be" with scenarios {
+  with_tool(() => {
+    write_file("out/key.svg/in the way", "")
+    expect run_command("make kitchen -o out").exit_code == 2
+    expect read_file("out/puzzle.svg") is none
+  })
+}
+
+test "make warns of a puzzle that needs trial and error" with scenarios {
+  with_tool(() => {
+    mixes = ["a + b", "b + c", "c + d", "d + e", "b + f", "c + f"].map(mix => "{mix} = red\n")
+    table = "liquids: a, b, c, d, e, f\n{mixes.join("")}otherwise = no change"
+    expect run_command("make - -s 1 -o out", input: table).stdout.lines()[1]
+      == "This table makes a hard puzzle, which needs some trial and error."
+  })
+}
+
 test "liquids that can't be told apart are reported in place of a puzzle" with scenarios {
   with_tool(() => {
     expect run_command("make twins -o out") == CommandResult { exit_code: 1, stderr: twins_report }
     expect read_file("out/puzzle.svg") is none
+    expect read_file("out/key.svg") is none
   })
 }
 
