@@ -67,8 +67,8 @@ test "puzzle.svg is the pupils' sheet, and key.svg is the key to that sheet" wit
 
     expect saved("out/puzzle.svg") == sheet.draw(puzzle.table, puzzle.tubes, 1)
     expect saved("out/key.svg") == key.draw(puzzle)
-    expect reading.lines_of(saved("out/puzzle.svg"))[0] == "The Unlabeled Bottles"
-    expect reading.lines_of(saved("out/key.svg"))[0] == "The Unlabeled Bottles: Key"
+    expect reading.read(saved("out/puzzle.svg")).lines()[0] == "The Unlabeled Bottles"
+    expect reading.read(saved("out/key.svg")).lines()[0] == "The Unlabeled Bottles: Key"
   })
 }
 

@@ -79,3 +79,6 @@ pub fn tube(table: Table, bottles: (Int, Int), liquids: (Int, Int)) -> Tube {
   look = table.mix(liquids.0, liquids.1) else panic("the pair is tested")
   Tube { first: bottles.0, second: bottles.1, look }
 }
+
+// A bottle's letter, worked out apart from the program's own.
+pub fn letter(bottle: Int) -> Text { "ABCDEFGHIJKLMNOPQRSTUVWXYZ"[bottle..bottle + 1] }

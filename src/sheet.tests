@@ -1,40 +1,74 @@
 import ./model
 import ./puzzles
-import ./reading
+import ./reading { Area }
 import ./table_file
 
-// Types the printed reference table in again. The samples' names and captions take one line each.
-fn table_on(lines: [Text], count: Int) -> Table {
-  corner = lines.find("+") else panic("the table has a corner")
-  rows = lines[corner..].chunks(count + 1).list()
+// The reference table, the tubes and the space to work in.
+fn Area.sections(self) -> List<Area> {
+  @strips(element => ["1. ", "2. ", "3. "].any(number => element.words.starts_with(number)))
+}
+
+fn Area.tube_figures(self) -> List<Area> {
+  @sections()[1].figures(element => element.words.starts_with("Tube "))
+}
+
+// Types the printed reference table in again.
+fn table_on(page: Area) -> Table {
+  rows = page.ruled("+").map(cells => cells.map(cell => cell.words()))
   names = rows[0][1..]
   var text = "liquids: {names.join(", ")}\n"
-  for (first, second) in reactions.pairs(count) {
+  for (first, second) in reactions.pairs(names.size) {
     expect rows[first + 1][second + 1] == rows[second + 1][first + 1]
     text.add("{rows[first + 1][0]} + {names[second]} = {rows[first + 1][second + 1]}\n")
   }
 
+  expect rows[1..].map(cells => cells[0]) == names
   table_file.parse(text)
 }
 
-fn tubes_on(lines: [Text], table: Table) -> List<Tube> {
+fn tubes_on(page: Area, table: Table) -> List<Tube> {
   var tubes = List<Tube>()
-  while lines.find("Tube {tubes.size + 1}") is some(at) {
-    look = table.looks.find_where(known => known.caption() == lines[at + 2])
+  for figure in page.tube_figures() {
+    lines = figure.lines()
+    expect lines[0] == "Tube {tubes.size + 1}"
+    look = table.looks.find_where(known => known.caption() == lines[2..].join(" "))
       else panic("it's in the table")
-    tubes.push(Tube { first: lines[at + 1][0] - 'A', second: lines[at + 1][4] - 'A', look })
+    tubes.push(Tube { first: lines[1][0] - 'A', second: lines[1][4] - 'A', look })
   }
 
   tubes
 }
 
-test "the printed words alone lead to the answer, and to no other" {
+fn for_each_sheet<E>(check_one: fn(puzzles.Puzzle, Area) fails E) {
   model.for_each_sample(sample => {
     puzzle = puzzles.make(sample.table(), sample.seed) catch _ { return }
-    lines = reading.lines_of(draw(puzzle.table, puzzle.tubes, puzzle.seed))
-    table = table_on(lines, sample.count)
+    check_one(puzzle, reading.read(draw(puzzle.table, puzzle.tubes, puzzle.seed)))
+  })
+}
+
+test "the printed words alone lead to the answer, and to no other" {
+  for_each_sheet((puzzle, page) => {
+    table = table_on(page)
+    tubes = tubes_on(page, table)
     expect table == puzzle.table
-    expect model.solutions(table, tubes_on(lines, table)) == [puzzle.answer]
+    expect model.solutions(table, tubes) == [puzzle.answer]
+    expect tubes == puzzle.tubes  // So they're numbered as they are in the key.
+    lines = page.lines()
     expect lines.has("untested") == lines.has("An untested pair might look like anything.")
+  })
+}
+
+test "every picture is the one for its caption" {
+  for_each_sheet((_, page) => {
+    for figure in page.tube_figures() { expect figure.pictures(figure.lines()[2..].join(" ")) }
+    for cells in page.ruled("+")[1..] {
+      for cell in cells[1..] {
+        if cell.words() is "—" | "untested" {
+          expect cell.shapes().is_empty()
+        } else {
+          expect cell.pictures(cell.words())
+        }
+      }
+    }
   })
 }
