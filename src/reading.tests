@@ -70,8 +70,8 @@ pub fn Area.frames(self) -> List<Frame> {
     (right, bottom) = (frame.x + frame.measure("width"), frame.y + frame.measure("height"))
     from = @elements.partition_point(element => element.y < frame.y)
     to = @elements.partition_point(element => element.y < bottom)
-    inside = Area { elements: @elements[from..to].filter(element => frame.x <= element.x < right) }
-    Frame { left: frame.x, top: frame.y, right, bottom, inside }
+    elements = @elements[from..to].filter(other => frame.x <= other.x < right and other != frame)
+    Frame { left: frame.x, top: frame.y, right, bottom, inside: Area { elements } }
   })
 }
 

@@ -72,3 +72,30 @@ test "every picture is the one for its caption" {
     }
   })
 }
+
+test "the grid and the labels are blank, and the bottles differ only by their letters" {
+  for_each_sheet((puzzle, page) => {
+    work = page.sections()[2]
+    cells = work.identity_grid()
+    letters = List.filled_by(puzzle.table.size(), bottle => model.letter(bottle))
+    for letter in letters {
+      for name in puzzle.table.liquids { expect cells[(letter, name)].elements.is_empty() }
+    }
+
+    headings: List<Text> = ["Bottle"] + letters + puzzle.table.liquids
+    expect work.lines()[1..].sorted() == (headings + letters).sorted()
+    one_bottle = reading.read(glassware.bottle("A").svg.text()).shapes()
+    expect work.shapes() == letters.flat_map(_ => copy one_bottle)
+  })
+}
+
+test "the shuffle changes nothing on the sheet but its tubes" {
+  [one, other] = [0, each(1..20)].map(seed => {
+    puzzle = puzzles.make(model.kitchen(), seed)
+    page = reading.read(draw(puzzle.table, puzzle.tubes, 0))
+    rack = page.sections()[1]
+    page.only(element => not rack.elements.has(element))
+  }) else panic("there are two")
+
+  expect one == other
+}
