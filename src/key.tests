@@ -1,8 +1,6 @@
 import ./model { letter }
 import ./reading { Area }
 
-fn Area.panels(self) -> List<Area> { @strips(element => element.tag.contains(" height='1' ")) }
-
 // The words that the page's legend puts beside each mark.
 fn Area.meanings(self) -> Map<List<Text>, Text> {
   samples = copy @frames()[..4]
@@ -13,10 +11,7 @@ fn Area.meanings(self) -> Map<List<Text>, Text> {
 }
 
 fn for_each_key<E>(check_one: fn(Puzzle, Area) fails E) {
-  model.for_each_sample(sample => {
-    puzzle = puzzles.make(sample.table(), sample.seed) catch _ { return }
-    check_one(puzzle, reading.read(draw(puzzle)))
-  })
+  model.for_each_puzzle(puzzle => check_one(puzzle, reading.read(draw(puzzle))))
 }
 
 test "each bottle stands above the name of its liquid" {

@@ -1,10 +1,11 @@
 // Small tables for tests, and a slow, obvious solver that tries every labeling.
 import random
 import ./labelings { Tube }
+import ./puzzles { Puzzle }
 import ./reactions { Table }
 import ./table_file
 
-type Count = Int where 2 <= it <= 6
+type Count = Int where 2 <= it <= 10
 type Variety = Int where 1 <= it <= 4
 
 pub data Sample { seed: u32, count: Count, variety: Variety, has_untested: Bool }
@@ -29,7 +30,7 @@ pub fn Sample.shuffled(self) -> List<Int> {
   labeling
 }
 
-// Runs the test on tables of every size and variety.
+// Runs the test on tables of every variety, with few enough liquids for `solutions`.
 pub fn for_each_sample<E>(check_one: fn(Sample) fails E) {
   for seed in 0..400 {
     check_one(Sample {
@@ -38,6 +39,19 @@ pub fn for_each_sample<E>(check_one: fn(Sample) fails E) {
       variety: 1 + seed % 4,
       has_untested: seed % 3 == 0,
     })
+  }
+}
+
+// Runs the test on the puzzles that those tables give, and on some with 7 to 10 liquids.
+pub fn for_each_puzzle<E>(check_one: fn(Puzzle) fails E) {
+  for_each_sample(sample => {
+    puzzle = puzzles.make(sample.table(), sample.seed) catch _ { return }
+    check_one(puzzle)
+  })
+
+  for seed in 0..8 {
+    sample = Sample { seed: u32(seed), count: 7 + seed % 4, variety: 4, has_untested: seed < 2 }
+    check_one(puzzles.make(sample.table(), seed))
   }
 }
 

@@ -115,6 +115,9 @@ pub fn Area.strips(self, is_top: fn(Element) -> Bool) -> List<Area> {
   })
 }
 
+// The key's panels, each of which begins with a thin line.
+pub fn Area.panels(self) -> List<Area> { @strips(element => element.tag.contains(" height='1' ")) }
+
 // Figures that stand in rows, such as bottles. Each has one such element at its top.
 pub fn Area.figures(self, is_top: fn(Element) -> Bool) -> List<Area> {
   @strips(is_top).flat_map(strip => {
