@@ -57,7 +57,14 @@ pub fn Look.caption(self) -> Text {
 }
 
 // A puzzle mustn't turn on whether a note was typed with a capital.
+pub spec fn are_alike(one: Look, other: Look) -> Bool {
+  Look { ..one, note: other.note } == other
+    and unicode.name_key(one.note) == unicode.name_key(other.note)
+}
+
 pub fn Look.is_same_as(self, other: Look) -> Bool {
+  claim result == are_alike(self, other)
+
   @color == other.color
     and @effects == other.effects
     and unicode.name_key(@note) == unicode.name_key(other.note)

@@ -9,15 +9,41 @@ pub type Table {
 }
   claim @rows.size == @liquids.size
   claim every liquid, row in @rows { row.size == liquid }
+  claim every row in @rows { points_into(row, @looks) }
+  claim are_different(@looks)
+
+spec fn points_into(row: [Int?], known: [Look]) -> Bool {
+  every entry in row {
+    if entry is some(position) { 0 <= position < known.size }
+  }
+}
+
+spec fn are_different(known: [Look]) -> Bool {
+  every later, look in known {
+    every earlier in 0..later { not looks.are_alike(known[earlier], look) }
+  }
+}
 
 // Two liquids or two bottles.
 pub type Pair = (Int, Int)
 
 // Every pair of different numbers below `count`, with the smaller one first.
 pub fn pairs(count: Int) -> List<Pair> {
+  claim every pair: Pair { result.has(pair) == (0 <= pair.0 < pair.1 < count) }
+
   var all = List<Pair>()
   for first in 0..count {
-    for second in first + 1..count { all.push((first, second)) }
+    invariant every pair: Pair {
+      all.has(pair) == (0 <= pair.0 < pair.1 < count and pair.0 < first)
+    }
+
+    for second in first + 1..count {
+      invariant every pair: Pair {
+        all.has(pair) == (0 <= pair.0 < pair.1 < count and pair < (first, second))
+      }
+
+      all.push((first, second))
+    }
   }
 
   all
@@ -25,10 +51,24 @@ pub fn pairs(count: Int) -> List<Pair> {
 
 // The keys of `seen` have the smaller liquid first. A pair that it leaves out is untested.
 pub fn Table.new(liquids: [Text], seen: Map<Pair, Look>) -> Table {
+  claim result.liquids == liquids
+  claim every second in 0..liquids.size {
+    every first in 0..second { result.lists(first, second, seen.get((first, second))) }
+  }
+
   var different = List<Look>(), rows = List<List<Int?>>()
   for second in 0..liquids.size {
+    invariant rows.size == second and are_different(different)
+    invariant every liquid, done in rows {
+      done.size == liquid and is_row_for(liquid, done, different, seen)
+    }
+
     var row = List<Int?>()
     for first in 0..second {
+      invariant are_different(different)
+      invariant every liquid, done in rows { is_row_for(liquid, done, different, seen) }
+      invariant row.size == first and is_row_for(second, row, different, seen)
+
       row.push(
         if seen.get((first, second)) is some(look) {
           position_of(look, edit different)
@@ -44,8 +84,26 @@ pub fn Table.new(liquids: [Text], seen: Map<Pair, Look>) -> Table {
   Table { liquids, looks: different, rows }
 }
 
+// Mixing the two liquids gives this result, or none if it's none.
+pub spec fn Table.lists(self, first: Int, second: Int, given: Look?) -> Bool {
+  stands_for(@mix(first, second), @looks, given)
+}
+
+spec fn stands_for(entry: Int?, known: [Look], given: Look?) -> Bool {
+  look = given else return entry is none
+  entry is some(position) and 0 <= position < known.size and looks.are_alike(known[position], look)
+}
+
+spec fn is_row_for(second: Int, row: [Int?], known: [Look], seen: Map<Pair, Look>) -> Bool {
+  every first, entry in row { stands_for(entry, known, seen.get((first, second))) }
+}
+
 // Adds the look if it's new.
 fn position_of(look: Look, edit known: List<Look>) -> Int {
+  claim 0 <= result < known.size and looks.are_alike(known[result], look)
+  claim (old known).is_prefix_of(known)
+  claim if are_different(old known) { are_different(known) }
+
   if known.find_where(other => other.is_same_as(look)) is some(position) { return position }
   known.push(look)
   known.size - 1
@@ -59,8 +117,26 @@ pub fn Table.mix(self, first: Int, second: Int) -> Int? {
   try row.get(min(first, second))
 }
 
+pub proof fn order_of_mixing_is_ignored(table: Table, first: Int, second: Int) {
+  claim table.mix(first, second) == table.mix(second, first)
+  claim table.mix(first, first) is none
+}
+
+// The solver compares numbers where a pupil compares results, and that comes to the same thing.
+pub proof fn numbers_match_when_results_do(table: Table, one: Pair, other: Pair, a: Look, b: Look) {
+  require table.lists(one.0, one.1, a), table.lists(other.0, other.1, b)
+  claim (table.mix(one.0, one.1) == table.mix(other.0, other.1)) == looks.are_alike(a, b)
+}
+
 // Whether two different liquids might give this look. An untested pair might give any.
 pub fn Table.could_show(self, first: Int, second: Int, look: Int) -> Bool {
+  claim if @lists(first, second, none) { result == (first != second) }
+  claim every given: Look {
+    if @lists(first, second, given) and 0 <= look < @looks.size {
+      result == looks.are_alike(given, @looks[look])
+    }
+  }
+
   listed = @mix(first, second)
   first != second and (listed is none or listed == look)
 }

@@ -101,12 +101,36 @@ fn Draft.liquid_named(self, name: Str) -> Int? {
   @liquids.find_where(liquid => key_of(liquid) == key)
 }
 
+spec fn Draft.covers(self, pair: Pair) -> Bool { @entries.has(pair) or @otherwise is not none }
+
+// The result on the pair's own line, or if it has none, on the "otherwise" line.
+spec fn Draft.given(self, pair: Pair) -> Look? {
+  entry = if @entries.has(pair) { @entries.get(pair) } else { @otherwise }
+  if entry is some(:seen(look)) { look } else { none }
+}
+
 // A forgotten pair is a mistake, since a guess at it could contradict the real lesson.
 fn Draft.finish(self) -> Table {
+  claim if succeeds { result.liquids == @liquids }
+  claim every second in 0..@liquids.size {
+    every first in 0..second {
+      if succeeds {
+        @covers((first, second)) and result.lists(first, second, @given((first, second)))
+      }
+    }
+  }
+
   if @liquids.is_empty() { fail Mistakes { messages: [start_hint] } }
 
   var seen = Map<Pair, Look>(), messages = List<Text>()
-  for pair in reactions.pairs(@liquids.size) {
+  pairs = reactions.pairs(@liquids.size)
+  for at, pair in pairs {
+    invariant every done in pairs[..at] {
+      seen.get(done) == @given(done) and (@covers(done) or messages.size > 0)
+    }
+
+    invariant every done, look in seen { @given(done) == look }
+
     match @entries.get(pair) else @otherwise {
       some(:seen(look)) => seen[pair] = look
       some(:untested) => {}

@@ -1,3 +1,4 @@
+import random
 import ./model
 
 fn captions(table: Table) -> Text {
@@ -27,6 +28,43 @@ test "results that look the same count as one" {
   table = parse("liquids: a, b, c\na + b = fizz\nb + c = bubbles\na + c = red")
   expect table.mix(0, 1) == table.mix(1, 2)
   expect table.mix(0, 1) != table.mix(0, 2)
+}
+
+// Ways to type a result, each with the caption that it should get.
+const spellings: List<(Text, Text)> = [
+  ("red", "red"),
+  ("turns RED", "red"),
+  ("deep red", "dark red"),
+  ("froth, red", "red, foam"),
+  ("red with foam", "red, foam"),
+  ("red \"slowly\"", "red, \"slowly\""),
+  ("nothing", "no change"),
+  ("untested", "?"),
+]
+
+test "each pair gives what was typed for it, and only equal results share a number" (seed: u32) {
+  var rng = random.new(seed), lines = List<Text>(), expected = List<Text>()
+  count = 2 + rng.below(8)
+  pairs = reactions.pairs(count)
+  fallback = spellings[rng.below(spellings.size)]
+  lines.push("otherwise = {fallback.0}")
+  for (first, second) in pairs {
+    (typed, caption) = spellings[rng.below(spellings.size)]
+    form = rng.below(3)
+    if form == 0 { lines.push("L{first} + L{second} = {typed}") }
+    if form == 1 { lines.push("l{second}+l{first}={typed}") }
+    expected.push(if form == 2 { fallback.1 } else { caption })
+  }
+
+  rng.shuffle(edit lines)
+  table = parse("liquids: {List.filled_by(count, n => "L{n}").join(", ")}\n{lines.join("\n")}")
+  expect captions(table) == expected.join("; ")
+  for at, one in pairs {
+    for other_at, other in pairs {
+      expect (table.mix(one.0, one.1) == table.mix(other.1, other.0))
+        == (expected[at] == expected[other_at])
+    }
+  }
 }
 
 test "mistakes in the list of liquids" {
