@@ -21,7 +21,8 @@
 - `make` says when a table can't be solved without trial and error. An invented table always can.
 - Results are compared by what's seen, so `fizzes, pink` is `pink with bubbles`, and both are printed
   as "pink, bubbles". A word that can't be drawn is refused unless it's in quotes.
-- Names and quoted words are compared without regard to case or extra spaces.
+- Names and quoted words are compared without regard to case, extra spaces, or characters that don't
+  print, such as a soft hyphen.
 - A liquid's name can't contain a comma or `=`, or begin with `#`.
 - Every shuffle is equally likely, even the one that leaves the bottles in the table's order.
 - Invented liquids have fantasy names, and there are 3 to 16 of them. A teacher's table may have any

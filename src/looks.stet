@@ -1,6 +1,7 @@
 // What is seen in a test tube. A tube's picture and its caption are both made from one Look, so
 // they can't disagree.
 import unicode
+import ./wording { key_of, tidy }
 
 pub table Hue | rgb: (u8, u8, u8) {
   red         | (222, 52, 52)
@@ -58,16 +59,13 @@ pub fn Look.caption(self) -> Text {
 
 // A puzzle mustn't turn on whether a note was typed with a capital.
 pub spec fn are_alike(one: Look, other: Look) -> Bool {
-  Look { ..one, note: other.note } == other
-    and unicode.name_key(one.note) == unicode.name_key(other.note)
+  Look { ..one, note: other.note } == other and key_of(one.note) == key_of(other.note)
 }
 
 pub fn Look.is_same_as(self, other: Look) -> Bool {
   claim result == are_alike(self, other)
 
-  @color == other.color
-    and @effects == other.effects
-    and unicode.name_key(@note) == unicode.name_key(other.note)
+  @color == other.color and @effects == other.effects and key_of(@note) == key_of(other.note)
 }
 
 // Reads a description such as `pale pink with bubbles "smells sour"`.
@@ -103,7 +101,7 @@ fn split_note(description: Str) -> (Text, Text) {
   straight = description.replace("“", "\"").replace("”", "\"")
   match straight.split('"').list() {
     [all] => (all, "")
-    [before, note, after] => ("{before} {after}", unicode.words(note).join(" "))
+    [before, note, after] => ("{before} {after}", tidy(note))
     else => fail Problem.bad_quotes
   }
 }

@@ -2,6 +2,7 @@
 import unicode
 import ./looks { Look }
 import ./reactions { Pair, Table }
+import ./wording { key_of, tidy }
 
 // Each message is one thing for the teacher to mend.
 pub data Mistakes { messages: List<Text> }
@@ -61,7 +62,7 @@ fn Draft.read_liquids(edit self, line: Str) {
 
   for typed in names.split(',') {
     name = tidy(typed)
-    if name.is_empty() { fail BadLine { message: "a liquid's name is blank" } }
+    if key_of(name).is_empty() { fail BadLine { message: "a liquid's name is blank" } }
     if name.has('=') or name.starts_with("#") {
       fail BadLine { message: "a liquid's name can't contain = or begin with #" }
     }
@@ -141,6 +142,3 @@ fn Draft.finish(self) -> Table {
   if not messages.is_empty() { fail Mistakes { messages } }
   Table(@liquids, seen)
 }
-
-fn tidy(name: Str) -> Text { unicode.words(name).join(" ") }
-fn key_of(name: Str) -> Text { unicode.name_key(tidy(name)) }

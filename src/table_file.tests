@@ -30,6 +30,14 @@ test "results that look the same count as one" {
   expect table.mix(0, 1) != table.mix(0, 2)
 }
 
+test "a character that doesn't print makes no difference to a name or a result" {
+  hidden = each("\u{ad}", "\u{200b}", " \u{200b} ", "\u{7}")
+  table = parse("liquids: a, b, c\na{hidden} + b = \"it{hidden} pops\"\notherwise = \"it pops\"")
+  expect table.mix(0, 1) == table.mix(0, 2)
+  expect mistakes_in("liquids: milk{hidden}, milk") == "line 1: milk is listed twice"
+  expect mistakes_in("liquids: milk, {hidden}") == "line 1: a liquid's name is blank"
+}
+
 // Ways to type a result, each with the caption that it should get.
 const spellings: List<(Text, Text)> = [
   ("red", "red"),

@@ -1,4 +1,19 @@
-// Phrases that the messages and the pages share.
+// Phrases that the messages and the pages share, and how the teacher's own words are compared.
+import unicode
+
+pub fn tidy(typed: Str) -> Text { unicode.words(typed).join(" ") }
+
+// Words that read the same on paper have the same key. Pasted text can hide characters that don't
+// print, such as a soft hyphen, and a puzzle mustn't turn on one.
+pub fn key_of(typed: Str) -> Text {
+  var visible = ""
+  for character in tidy(typed).chars {
+    if unicode.is_default_ignorable(character) or character.is_unsafe_to_print() { continue }
+    visible.push_char(character)
+  }
+
+  unicode.name_key(tidy(visible))
+}
 
 // Writes a list as in "milk, water and vinegar".
 pub fn listed(items: [Text], conjunction: Str = "and") -> Text {
