@@ -23,7 +23,8 @@
   as "pink, bubbles". A word that can't be drawn is refused unless it's in quotes.
 - Names and quoted words are compared without regard to case, extra spaces, or characters that don't
   print, such as a soft hyphen.
-- A liquid's name can't contain a comma or `=`, or begin with `#`.
+- A liquid's name can't contain a comma or `=`, or begin with `#`. It may contain `+`, but a line
+  that could then be about either of two pairs is refused.
 - Every shuffle is equally likely, even the one that leaves the bottles in the table's order.
 - Invented liquids have fantasy names, and there are 3 to 16 of them. A teacher's table may have any
   number from 3 up, and the bottle after Z is AA.

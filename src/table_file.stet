@@ -83,18 +83,22 @@ fn parse_entry(description: Str) -> Entry {
 
 // A name may have a plus of its own, as "Cu2+" does, so each plus is tried as the divider.
 fn Draft.pair_named(self, mixed: Str) -> Pair {
+  var readings = List<Pair>()
   for at, byte in mixed.bytes {
     if byte != '+' { continue }
     first = @liquid_named(mixed[..at]) else continue
     second = @liquid_named(mixed[at + 1..]) else continue
-    if first == second {
-      fail BadLine { message: "a mix needs two different liquids" }
-    }
-
-    return (min(first, second), max(first, second))
+    readings.push_unique((min(first, second), max(first, second)))
   }
 
-  fail BadLine { message: "\"{tidy(mixed)}\" isn't two of the listed liquids with a + between" }
+  message = match readings {
+    [pair] if pair.0 != pair.1 => return pair
+    [_] => "a mix needs two different liquids"
+    [] => "\"{tidy(mixed)}\" isn't two of the listed liquids with a + between"
+    else => "\"{tidy(mixed)}\" could be more than one pair, so rename a liquid that has a +"
+  }
+
+  fail BadLine { message }
 }
 
 fn Draft.liquid_named(self, name: Str) -> Int? {

@@ -98,6 +98,14 @@ test "mistakes in the results" {
   expect mistakes_in("liquids: a, b, c\n{lines}") == message
 }
 
+test "a line that could be about either of two pairs is refused" {
+  start = "liquids: salt, salt + water, water + oil, oil\notherwise = nothing"
+  expect mistakes_in("{start}\nsalt + water + oil = red")
+    == "line 3: \"salt + water + oil\" could be more than one pair, so rename a liquid that has a +"
+  expect captions(parse("{start}\noil + salt + water = red"))
+    == "no change; no change; no change; no change; red; no change"
+}
+
 test "a damaged file is read or refused, and never crashes" (position: u8, inserted: Text) {
   text = "liquids: a, b, c\na + b = pale red \"note\"\notherwise = untested\n"
   at = Int(position) % text.size
