@@ -6,7 +6,8 @@ import ./reactions { Pair, Table }
 pub data Cell { bottle: Int, liquid: Int }
 
 // The cells that haven't been crossed out.
-pub data Grid { open: List<Cell> }
+pub type Grid { pub readonly open: List<Cell> }
+  claim @open.all_distinct(cell => cell)
 
 pub type Reason =
   | mix(Tube, List<Pair>)  // The tube's first and second bottles hold one of these pairs.
@@ -24,6 +25,15 @@ pub spec fn Grid.allows(self, labeling: [Int]) -> Bool {
   every bottle in 0..labeling.size { @open.has(Cell { bottle, liquid: labeling[bottle] }) }
 }
 
+pub spec fn Grid.is_within(self, other: Grid) -> Bool {
+  every cell in @open { other.open.has(cell) }
+}
+
+// Each cell is about one of `count` bottles and one of `count` liquids.
+pub spec fn Grid.is_for(self, count: Int) -> Bool {
+  every cell in @open { 0 <= cell.bottle < count and 0 <= cell.liquid < count }
+}
+
 spec fn Reason.holds(self, labeling: [Int]) -> Bool {
   match self {
     :mix(tube, pairs) => 0 <= tube.first < labeling.size
@@ -36,6 +46,7 @@ spec fn Reason.holds(self, labeling: [Int]) -> Bool {
 }
 
 pub fn Grid.new(count: Int) -> Grid {
+  claim result.is_for(count)
   claim every labeling: List<Int> {
     if labelings.is_labeling(labeling, count) { result.allows(labeling) }
   }
@@ -46,11 +57,21 @@ pub fn Grid.new(count: Int) -> Grid {
       if 0 <= cell.bottle < bottle and 0 <= cell.liquid < count { open.has(cell) }
     }
 
-    for liquid in 0..count { open.push(Cell { bottle, liquid }) }
+    invariant every cell in open { 0 <= cell.bottle < bottle and 0 <= cell.liquid < count }
+    invariant open.all_distinct(cell => cell)
+
+    for liquid in 0..count {
+      invariant every cell in open { (cell.bottle, cell.liquid) < (bottle, liquid) }
+      invariant open.all_distinct(cell => cell)
+
+      open.push(Cell { bottle, liquid })
+    }
   }
 
   Grid { open }
 }
+
+pub fn Grid.only(self, is_kept: fn(Cell) -> Bool) -> Grid { Grid { open: @open.filter(is_kept) } }
 
 pub fn Grid.of_bottle(self, bottle: Int) -> List<Cell> {
   @open.filter(cell => cell.bottle == bottle)
@@ -172,6 +193,7 @@ fn Grid.use_last_bottle(edit self, liquid: Int, edit steps: List<Step>) {
 
 // Crosses out all that follows from the tubes, starting with the newest, and returns the steps.
 pub fn Grid.deduce(edit self, table: Table, tubes: [Tube]) -> List<Step> {
+  claim @is_within(old self)
   claim every labeling: List<Int> {
     if fits(table, tubes, labeling) and (old self).allows(labeling) { @allows(labeling) }
   }

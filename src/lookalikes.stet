@@ -42,9 +42,9 @@ fn group_leaders(table: Table, tubes: [Tube]) -> List<Int> {
       invariant is_in_order(leaders) or has_mix_up(table, tubes)
 
       if leaders[bottle] == leaders[liquid] { continue }
-      mix_up =
-        search.find(table, tubes, search.assuming(grid, Cell { bottle, liquid })) else continue
-      if mix_up[bottle] != liquid { panic("the search keeps to its assumption") }
+      mix_up = search.find(table, tubes, search.assuming(grid, Cell { bottle, liquid }))
+      if mix_up is none { continue }
+      prove if mix_up is some(found) { found[bottle] == liquid }
       leaders = merged(leaders, leaders[bottle], leaders[liquid])
     }
   }

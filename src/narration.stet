@@ -64,7 +64,7 @@ type Finding { verb: Verb, liquids: List<Text> }
 
 // Crosses the cells out, and says so. Bottles with the same finding share a clause.
 fn conclude(table: Table, edit grid: Grid, crossed: [Cell]) -> Text {
-  grid.open.retain(cell => not crossed.has(cell))
+  grid = grid.only(cell => not crossed.has(cell))
   var letters_of = Map<Finding, List<Text>>()
   for bottle in 0..table.size() {
     lost = crossed.filter(cell => cell.bottle == bottle)

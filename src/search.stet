@@ -3,9 +3,9 @@ import ./deduction { Cell, Grid, is_true }
 import ./labelings { Tube, fits, is_labeling }
 import ./reactions { Table }
 
-// Returns a labeling that fits the tubes, or none only if the grid allows no such labeling.
+// Returns a labeling that fits the tubes and that the grid allows, or none only if there isn't one.
 pub fn find(table: Table, tubes: [Tube], start: Grid) -> List<Int>? {
-  claim if result is some(found) { fits(table, tubes, found) }
+  claim if result is some(found) { fits(table, tubes, found) and start.allows(found) }
   claim every labeling: List<Int> {
     if fits(table, tubes, labeling) and start.allows(labeling) { result is not none }
   }
@@ -17,7 +17,7 @@ pub fn find(table: Table, tubes: [Tube], start: Grid) -> List<Int>? {
     return find(table, tubes, assuming(grid, guess)) else find(table, tubes, without(grid, guess))
   }
 
-  settled = grid.open.map(cell => cell.liquid)
+  settled = List.filled_by(table.size(), bottle => grid.of_bottle(bottle)[0].liquid)
   if not labelings.is_fit(table, tubes, settled) { panic("a settled grid fits the tubes") }
   settled
 }
@@ -83,7 +83,7 @@ pub fn assuming(grid: Grid, guess: Cell) -> Grid {
     }
   }
 
-  Grid { open: grid.open.filter(cell => not cell.clashes_with(guess.bottle, guess.liquid)) }
+  grid.only(cell => not cell.clashes_with(guess.bottle, guess.liquid))
 }
 
 fn without(grid: Grid, wrong: Cell) -> Grid {
@@ -91,5 +91,5 @@ fn without(grid: Grid, wrong: Cell) -> Grid {
     if grid.allows(labeling) and not is_true(wrong, labeling) { result.allows(labeling) }
   }
 
-  Grid { open: grid.open.filter(cell => cell != wrong) }
+  grid.only(cell => cell != wrong)
 }

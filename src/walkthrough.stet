@@ -44,7 +44,7 @@ fn cross_out_dead_ends(edit grid: Grid, table: Table, tubes: [Tube]) -> List<Cel
 
   dead_ends =
     grid.open.filter(cell => search.find(table, tubes, search.assuming(grid, cell)) is none)
-  grid.open.retain(cell => not dead_ends.has(cell))
+  grid = grid.only(cell => not dead_ends.has(cell))
   dead_ends
 }
 
