@@ -25,6 +25,32 @@ pub spec fn Grid.allows(self, labeling: [Int]) -> Bool {
   every bottle in 0..labeling.size { @open.has(Cell { bottle, liquid: labeling[bottle] }) }
 }
 
+// All that's left is part of the labeling.
+pub spec fn Grid.has_only(self, labeling: [Int]) -> Bool {
+  every cell in @open { is_true(cell, labeling) }
+}
+
+// A labeling has a cell for each bottle, so a grid of that size has no room for another.
+pub proof fn one_cell_each(grid: Grid, labeling: [Int]) {
+  require grid.allows(labeling), grid.open.size == labeling.size
+  claim grid.has_only(labeling)
+
+  bottles = range_list(0, labeling.size)
+  cells = grid.open.map(cell => (cell.bottle, cell.liquid))
+  pigeonhole(bottles, bottle => (bottle, labeling.get(bottle) else 0), cells)
+  prove every at, cell in grid.open {
+    cells[at] == (cell.bottle, cell.liquid) and is_true(cell, labeling)
+  }
+}
+
+pub proof fn one_liquid_left(grid: Grid, labeling: [Int], bottle: Int) {
+  require grid.allows(labeling), grid.has_only(labeling), 0 <= bottle < labeling.size
+  claim grid.of_bottle(bottle) == [Cell { bottle, liquid: labeling[bottle] }]
+
+  left = grid.of_bottle(bottle)
+  prove if left.size > 1 { left[0] != left[1] }
+}
+
 pub spec fn Grid.is_within(self, other: Grid) -> Bool {
   every cell in @open { other.open.has(cell) }
 }
@@ -45,8 +71,60 @@ spec fn Reason.holds(self, labeling: [Int]) -> Bool {
   }
 }
 
+// The grid and the table leave it possible that the tube was made from these two liquids.
+pub spec fn Grid.could_mix(self, table: Table, tube: Tube, pair: Pair) -> Bool {
+  @open.has(Cell { bottle: tube.first, liquid: pair.0 })
+    and @open.has(Cell { bottle: tube.second, liquid: pair.1 })
+    and table.could_show(pair.0, pair.1, tube.look)
+}
+
+// Deduction can go no further: no tube, bottle or liquid gives a reason to cross a cell out.
+pub spec fn Grid.is_stable(self, table: Table, tubes: [Tube]) -> Bool {
+  every tube in tubes { @survives_tube(table, tube) }
+    and every bottle in 0..table.size() { @survives_bottle(bottle) }
+    and every liquid in 0..table.size() { @survives_liquid(liquid) }
+}
+
+pub spec fn Grid.keeps_stable_parts(self, start: Grid, table: Table, tubes: [Tube]) -> Bool {
+  every core: Grid {
+    if core.is_stable(table, tubes) and core.is_within(start) { core.is_within(self) }
+  }
+}
+
+spec fn Grid.survives_tube(self, table: Table, tube: Tube) -> Bool {
+  opaque
+  every cell in @open {
+    any pair: Pair {
+      @could_mix(table, tube, pair)
+        and not cell.clashes_with(tube.first, pair.0)
+        and not cell.clashes_with(tube.second, pair.1)
+    }
+  }
+}
+
+spec fn Grid.survives_bottle(self, bottle: Int) -> Bool {
+  opaque
+  every cell in @open {
+    any other in @open {
+      other.bottle == bottle and not cell.clashes_with(bottle, other.liquid)
+    }
+  }
+}
+
+spec fn Grid.survives_liquid(self, liquid: Int) -> Bool {
+  opaque
+  every cell in @open {
+    any other in @open {
+      other.liquid == liquid and not cell.clashes_with(other.bottle, liquid)
+    }
+  }
+}
+
 pub fn Grid.new(count: Int) -> Grid {
-  claim result.is_for(count)
+  claim every cell: Cell {
+    result.open.has(cell) == (0 <= cell.bottle < count and 0 <= cell.liquid < count)
+  }
+
   claim every labeling: List<Int> {
     if labelings.is_labeling(labeling, count) { result.allows(labeling) }
   }
@@ -105,6 +183,12 @@ fn Grid.cross_out(edit self, take reason: Reason, edit steps: List<Step>) {
     }
   }
 
+  claim every cell: Cell {
+    @open.has(cell) == ((old self).open.has(cell) and not (old reason).rules_out(cell))
+  }
+
+  claim steps.size > (old steps).size or (steps.size == (old steps).size and self == old self)
+
   crossed = @open.filter(cell => reason.rules_out(cell))
   if crossed.is_empty() { return }
   @open.retain(cell => not reason.rules_out(cell))
@@ -129,14 +213,18 @@ fn Grid.pairs_for(self, table: Table, tube: Tube) -> List<Pair> {
     }
   }
 
+  claim every pair: Pair { result.has(pair) == @could_mix(table, tube, pair) }
+
   firsts = @of_bottle(tube.first)
   seconds = @of_bottle(tube.second)
   var pairs = List<Pair>()
   for done, first in firsts {
     invariant lists_all(pairs, table, tube.look, firsts[..done], seconds)
+    invariant every pair in pairs { @could_mix(table, tube, pair) }
 
     for at, second in seconds {
       invariant lists_all(pairs, table, tube.look, [first], seconds[..at])
+      invariant every pair in pairs { @could_mix(table, tube, pair) }
 
       if table.could_show(first.liquid, second.liquid, tube.look) {
         pairs.push((first.liquid, second.liquid))
@@ -156,6 +244,12 @@ fn Grid.use_tube(edit self, table: Table, tube: Tube, edit steps: List<Step>) {
     }
   }
 
+  claim @is_within(old self) and steps.size >= (old steps).size
+  claim if steps.size == (old steps).size { self == old self and @survives_tube(table, tube) }
+  claim every core: Grid {
+    if core.survives_tube(table, tube) and core.is_within(old self) { core.is_within(self) }
+  }
+
   @cross_out(:mix(tube, @pairs_for(table, tube)), edit steps)
 }
 
@@ -168,6 +262,20 @@ fn Grid.use_last_liquid(edit self, bottle: Int, edit steps: List<Step>) {
     }
   }
 
+  claim @is_within(old self) and steps.size >= (old steps).size
+  claim if steps.size == (old steps).size {
+    self == old self and (@survives_bottle(bottle) or @of_bottle(bottle).is_empty())
+  }
+
+  claim every core: Grid {
+    if core.survives_bottle(bottle) and core.is_within(old self) { core.is_within(self) }
+  }
+
+  spec left = @of_bottle(bottle)
+  prove if left.size > 1 {
+    left[0] != left[1] and @open.has(left[0]) and @open.has(left[1])
+  }
+
   if @of_bottle(bottle) is [only] { @cross_out(:last_liquid(only), edit steps) }
 }
 
@@ -178,6 +286,20 @@ fn Grid.use_last_bottle(edit self, liquid: Int, edit steps: List<Step>) {
         and (old self).allows(labeling) {
       @allows(labeling)
     }
+  }
+
+  claim @is_within(old self) and steps.size >= (old steps).size
+  claim if steps.size == (old steps).size {
+    self == old self and (@survives_liquid(liquid) or @of_liquid(liquid).is_empty())
+  }
+
+  claim every core: Grid {
+    if core.survives_liquid(liquid) and core.is_within(old self) { core.is_within(self) }
+  }
+
+  spec left = @of_liquid(liquid)
+  prove if left.size > 1 {
+    left[0] != left[1] and @open.has(left[0]) and @open.has(left[1])
   }
 
   prove every labeling: List<Int> {
@@ -198,12 +320,59 @@ pub fn Grid.deduce(edit self, table: Table, tubes: [Tube]) -> List<Step> {
     if fits(table, tubes, labeling) and (old self).allows(labeling) { @allows(labeling) }
   }
 
+  // It ends at the largest stable grid, so the order in which the tubes arrive can't matter.
+  claim every labeling: List<Int> {
+    if labelings.is_labeling(labeling, table.size()) and @allows(labeling) {
+      @is_stable(table, tubes)
+    }
+  }
+
+  claim @keeps_stable_parts(old self, table, tubes)
+
+  prove every labeling: List<Int> {
+    every liquid in 0..table.size() {
+      if labelings.is_labeling(labeling, table.size()) { labeling.has(liquid) }
+    }
+  } by {
+    labelings.uses_every_liquid(labeling, liquid)
+  }
+
   var steps = List<Step>()
   loop {
+    invariant @is_within(old self) and @keeps_stable_parts(old self, table, tubes)
+
     steps_before = steps.size
-    for tube in reverse tubes { @use_tube(table, tube, edit steps) }
-    for bottle in 0..table.size() { @use_last_liquid(bottle, edit steps) }
-    for liquid in 0..table.size() { @use_last_bottle(liquid, edit steps) }
+    for at, tube in reverse tubes {
+      invariant @is_within(old self) and @keeps_stable_parts(old self, table, tubes)
+      invariant steps.size >= steps_before
+      invariant steps.size > steps_before
+        or every used in tubes[at..] { @survives_tube(table, used) }
+
+      @use_tube(table, tube, edit steps)
+    }
+
+    for bottle in 0..table.size() {
+      invariant @is_within(old self) and @keeps_stable_parts(old self, table, tubes)
+      invariant steps.size >= steps_before
+      invariant steps.size > steps_before or every used in tubes { @survives_tube(table, used) }
+      invariant steps.size > steps_before
+        or every used in 0..bottle { @survives_bottle(used) or @of_bottle(used).is_empty() }
+
+      @use_last_liquid(bottle, edit steps)
+    }
+
+    for liquid in 0..table.size() {
+      invariant @is_within(old self) and @keeps_stable_parts(old self, table, tubes)
+      invariant steps.size >= steps_before
+      invariant steps.size > steps_before or every used in tubes { @survives_tube(table, used) }
+      invariant steps.size > steps_before
+        or every used in 0..table.size() { @survives_bottle(used) or @of_bottle(used).is_empty() }
+      invariant steps.size > steps_before
+        or every used in 0..liquid { @survives_liquid(used) or @of_liquid(used).is_empty() }
+
+      @use_last_bottle(liquid, edit steps)
+    }
+
     if steps.size == steps_before { return steps }
   }
 }

@@ -13,7 +13,29 @@ pub table Method | attempts: Int {
 }
 
 pub fn method_for(table: Table, tubes: [Tube]) -> Method {
-  if cells_left(Grid(table.size()), table, tubes) == table.size() { :deduction } else { :trial }
+  // If deduction is enough, then wherever it comes to rest, only the answer is left.
+  claim every answer: List<Int> {
+    if result is :deduction and labelings.fits(table, tubes, answer) {
+      is_deducible(table, tubes, answer)
+    }
+  }
+
+  var grid = Grid(table.size())
+  _ = grid.deduce(table, tubes)
+  if grid.open.size != table.size() { return :trial }
+  prove every answer: List<Int> {
+    if labelings.fits(table, tubes, answer) { grid.has_only(answer) }
+  } by {
+    deduction.one_cell_each(grid, answer)
+  }
+
+  :deduction
+}
+
+pub spec fn is_deducible(table: Table, tubes: [Tube], answer: [Int]) -> Bool {
+  every grid: Grid {
+    if grid.is_for(table.size()) and grid.is_stable(table, tubes) { grid.has_only(answer) }
+  }
 }
 
 fn cells_left(start: Grid, table: Table, tubes: [Tube]) -> Int {

@@ -22,19 +22,48 @@ pub fn stages(puzzle: Puzzle) -> List<Stage> {
   // Nor is anything that only a later tube rules out.
   claim is_fair(puzzle, result)
 
+  // In the end, each bottle has just that liquid left.
+  claim if puzzle.table.size() > 1 { result.size > 0 }
+  claim every bottle, liquid in puzzle.answer {
+    if result.last() is some(last) { last.grid.of_bottle(bottle) == [Cell { bottle, liquid }] }
+  }
+
   needs_trials = selection.method_for(puzzle.table, puzzle.tubes) is :trial
   var grid = Grid(puzzle.table.size()), done = List<Stage>()
   for index in 0..puzzle.tubes.size {
     invariant done.size == index and is_fair(puzzle, done)
     invariant keeps_all_fits(grid, puzzle.table, puzzle.tubes[..index])
+    invariant grid.is_for(puzzle.table.size())
+    invariant if done.last() is some(last) { last.grid == grid }
+    invariant if 0 < index == puzzle.tubes.size { grid.has_only(puzzle.answer) }
 
     seen = puzzle.tubes[..index + 1]
     steps = grid.deduce(puzzle.table, seen)
+    prove if index + 1 == puzzle.tubes.size { seen == puzzle.tubes }
+    prove grid.allows(puzzle.answer)
+    prove if index + 1 == puzzle.tubes.size and not needs_trials { grid.has_only(puzzle.answer) }
     dead_ends = if needs_trials { cross_out_dead_ends(edit grid, puzzle.table, seen) } else { [] }
     done.push(Stage { steps, dead_ends, grid: copy grid })
   }
 
+  prove every bottle, liquid in puzzle.answer {
+    if done.size > 0 { grid.of_bottle(bottle) == [Cell { bottle, liquid }] }
+  } by {
+    deduction.one_liquid_left(grid, puzzle.answer, bottle)
+  }
+
+  proof needs_a_tube(puzzle)
   done
+}
+
+// With no tubes, two of the labels could be swapped.
+proof fn needs_a_tube(puzzle: Puzzle) {
+  claim if puzzle.table.size() > 1 { puzzle.tubes.size > 0 }
+
+  if puzzle.table.size() > 1 and puzzle.tubes.size == 0 {
+    swapped = puzzle.answer.with_item_at(0, puzzle.answer[1]).with_item_at(1, puzzle.answer[0])
+    prove fits(puzzle.table, puzzle.tubes, swapped)
+  }
 }
 
 fn cross_out_dead_ends(edit grid: Grid, table: Table, tubes: [Tube]) -> List<Cell> {
@@ -42,8 +71,24 @@ fn cross_out_dead_ends(edit grid: Grid, table: Table, tubes: [Tube]) -> List<Cel
     if fits(table, tubes, labeling) and (old grid).allows(labeling) { grid.allows(labeling) }
   }
 
+  claim grid.is_within(old grid)
+  claim every cell in grid.open {
+    if (old grid).is_for(table.size()) {
+      any labeling: List<Int> {
+        fits(table, tubes, labeling) and deduction.is_true(cell, labeling)
+      }
+    }
+  }
+
   dead_ends =
     grid.open.filter(cell => search.find(table, tubes, search.assuming(grid, cell)) is none)
+  prove every cell in grid.open {
+    if search.find(table, tubes, search.assuming(grid, cell)) is some(found)
+        and grid.is_for(table.size()) {
+      deduction.is_true(cell, found)
+    }
+  }
+
   grid = grid.only(cell => not dead_ends.has(cell))
   dead_ends
 }
