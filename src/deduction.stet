@@ -71,6 +71,13 @@ spec fn Reason.holds(self, labeling: [Int]) -> Bool {
   }
 }
 
+// Each step's reason is true of the labeling, and nothing that it crosses out is.
+pub spec fn are_true(steps: [Step], labeling: [Int]) -> Bool {
+  every step in steps {
+    step.reason.holds(labeling) and every cell in step.crossed { not is_true(cell, labeling) }
+  }
+}
+
 // The grid and the table leave it possible that the tube was made from these two liquids.
 pub spec fn Grid.could_mix(self, table: Table, tube: Tube, pair: Pair) -> Bool {
   @open.has(Cell { bottle: tube.first, liquid: pair.0 })
@@ -179,7 +186,7 @@ fn Grid.cross_out(edit self, take reason: Reason, edit steps: List<Step>) {
     if labeling.all_distinct(liquid => liquid)
         and (old reason).holds(labeling)
         and (old self).allows(labeling) {
-      @allows(labeling)
+      @allows(labeling) and (are_true(steps, labeling) or not are_true(old steps, labeling))
     }
   }
 
@@ -240,7 +247,7 @@ fn Grid.use_tube(edit self, table: Table, tube: Tube, edit steps: List<Step>) {
     if labelings.is_labeling(labeling, table.size())
         and labelings.explains(table, labeling, tube)
         and (old self).allows(labeling) {
-      @allows(labeling)
+      @allows(labeling) and (are_true(steps, labeling) or not are_true(old steps, labeling))
     }
   }
 
@@ -258,7 +265,7 @@ fn Grid.use_last_liquid(edit self, bottle: Int, edit steps: List<Step>) {
     if labelings.is_labeling(labeling, labeling.size)
         and 0 <= bottle < labeling.size
         and (old self).allows(labeling) {
-      @allows(labeling)
+      @allows(labeling) and (are_true(steps, labeling) or not are_true(old steps, labeling))
     }
   }
 
@@ -284,7 +291,7 @@ fn Grid.use_last_bottle(edit self, liquid: Int, edit steps: List<Step>) {
     if labelings.is_labeling(labeling, labeling.size)
         and 0 <= liquid < labeling.size
         and (old self).allows(labeling) {
-      @allows(labeling)
+      @allows(labeling) and (are_true(steps, labeling) or not are_true(old steps, labeling))
     }
   }
 
@@ -317,7 +324,9 @@ fn Grid.use_last_bottle(edit self, liquid: Int, edit steps: List<Step>) {
 pub fn Grid.deduce(edit self, table: Table, tubes: [Tube]) -> List<Step> {
   claim @is_within(old self)
   claim every labeling: List<Int> {
-    if fits(table, tubes, labeling) and (old self).allows(labeling) { @allows(labeling) }
+    if fits(table, tubes, labeling) and (old self).allows(labeling) {
+      @allows(labeling) and are_true(result, labeling)
+    }
   }
 
   // It ends at the largest stable grid, so the order in which the tubes arrive can't matter.

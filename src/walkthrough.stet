@@ -1,5 +1,5 @@
 // Solves a puzzle one tube at a time, for the key.
-import ./deduction { Cell, Grid, Step }
+import ./deduction { Cell, Grid, Step, is_true }
 import ./labelings { Tube, fits }
 import ./puzzles { Puzzle }
 import ./reactions { Table }
@@ -22,7 +22,10 @@ pub fn stages(puzzle: Puzzle) -> List<Stage> {
   // Nor is anything that only a later tube rules out.
   claim is_fair(puzzle, result)
 
-  // In the end, each bottle has just that liquid left.
+  // What the key goes on to put into words is true of the real bottles.
+  claim every stage in result { stage.is_true_of(puzzle.answer) }
+
+  // In the end, each bottle has just its own liquid left.
   claim if puzzle.table.size() > 1 { result.size > 0 }
   claim every bottle, liquid in puzzle.answer {
     if result.last() is some(last) { last.grid.of_bottle(bottle) == [Cell { bottle, liquid }] }
@@ -33,6 +36,7 @@ pub fn stages(puzzle: Puzzle) -> List<Stage> {
   for index in 0..puzzle.tubes.size {
     invariant done.size == index and is_fair(puzzle, done)
     invariant keeps_all_fits(grid, puzzle.table, puzzle.tubes[..index])
+    invariant every stage in done { stage.is_true_of(puzzle.answer) }
     invariant grid.is_for(puzzle.table.size())
     invariant if done.last() is some(last) { last.grid == grid }
     invariant if 0 < index == puzzle.tubes.size { grid.has_only(puzzle.answer) }
@@ -71,12 +75,10 @@ fn cross_out_dead_ends(edit grid: Grid, table: Table, tubes: [Tube]) -> List<Cel
     if fits(table, tubes, labeling) and (old grid).allows(labeling) { grid.allows(labeling) }
   }
 
-  claim grid.is_within(old grid)
+  claim grid.is_within(old grid) and every cell in result { not grid.open.has(cell) }
   claim every cell in grid.open {
     if (old grid).is_for(table.size()) {
-      any labeling: List<Int> {
-        fits(table, tubes, labeling) and deduction.is_true(cell, labeling)
-      }
+      any labeling: List<Int> { fits(table, tubes, labeling) and is_true(cell, labeling) }
     }
   }
 
@@ -85,12 +87,16 @@ fn cross_out_dead_ends(edit grid: Grid, table: Table, tubes: [Tube]) -> List<Cel
   prove every cell in grid.open {
     if search.find(table, tubes, search.assuming(grid, cell)) is some(found)
         and grid.is_for(table.size()) {
-      deduction.is_true(cell, found)
+      is_true(cell, found)
     }
   }
 
   grid = grid.only(cell => not dead_ends.has(cell))
   dead_ends
+}
+
+pub spec fn Stage.is_true_of(self, labeling: [Int]) -> Bool {
+  deduction.are_true(@steps, labeling) and every cell in @dead_ends { not is_true(cell, labeling) }
 }
 
 pub spec fn keeps_all_fits(grid: Grid, table: Table, tubes: [Tube]) -> Bool {
