@@ -77,5 +77,28 @@ pub fn all_tubes(table: Table, labeling: [Int]) -> List<Tube> {
 
 // The same, with liquid 0 in bottle 0 and so on.
 pub fn every_test(table: Table) -> List<Tube> {
-  all_tubes(table, List.filled_by(table.size(), liquid => Int(liquid)))
+  claim every labeling: List<Int> {
+    fits(table, result, labeling) == passes_every_test(table, labeling)
+  }
+
+  in_order = List.filled_by(table.size(), liquid => Int(liquid))
+  tubes = all_tubes(table, in_order)
+  prove every second in 0..table.size() {
+    every first in 0..second {
+      if table.mix(first, second) is some(look) { tubes.has(Tube { first, second, look }) }
+    }
+  }
+
+  tubes
+}
+
+// If each liquid n were labeled as `labeling[n]`, no mix in the table would give that away.
+pub spec fn passes_every_test(table: Table, labeling: [Int]) -> Bool {
+  is_labeling(labeling, table.size()) and every second in 0..table.size() {
+    every first in 0..second {
+      if table.mix(first, second) is some(look) {
+        table.could_show(labeling[first], labeling[second], look)
+      }
+    }
+  }
 }

@@ -11,40 +11,87 @@ import ./search
 // The names in each of the table's `groups`.
 pub data Found { groups: List<List<Text>> }
 
+pub spec fn can_pass_for(table: Table, liquid: Int, other: Int) -> Bool {
+  liquid != other and 0 <= liquid < table.size() and any labeling: List<Int> {
+    labelings.passes_every_test(table, labeling) and labeling[liquid] == other
+  }
+}
+
+pub spec fn is_lookalike(table: Table, liquid: Int) -> Bool {
+  any other in 0..table.size() {
+    can_pass_for(table, liquid, other) or can_pass_for(table, other, liquid)
+  }
+}
+
+pub spec fn has_any(table: Table) -> Bool {
+  any liquid in 0..table.size() { is_lookalike(table, liquid) }
+}
+
 pub fn refuse_any(table: Table) {
+  claim fails == has_any(table)
+
   named = groups(table).map(group => group.map(liquid => table.liquids[liquid]))
   if not named.is_empty() { fail Found { groups: named } }
 }
 
 // The sets of liquids that can be taken for one another.
 pub fn groups(table: Table) -> List<List<Int>> {
-  var members = Map<Int, List<Int>>()
-  for liquid, leader in group_leaders(table, labelings.every_test(table)) {
-    members.get_or_insert(leader, []).push(liquid)
+  claim every liquid in 0..table.size() {
+    every other in 0..table.size() {
+      if can_pass_for(table, liquid, other) {
+        any group in result { group.has(liquid) and group.has(other) }
+      }
+    }
   }
 
-  members.values().filter(group => group.size > 1)
+  claim every group in result {
+    group.size > 1
+      and every liquid in group { 0 <= liquid < table.size() and is_lookalike(table, liquid) }
+  }
+
+  leaders = group_leaders(table)
+  liquids = List.filled_by(table.size(), liquid => Int(liquid))
+  members = liquids.map(leader => liquids.filter(liquid => leaders[liquid] == leader))
+  prove every liquid, leader in leaders {
+    liquids[liquid] == liquid and members[leader].has(liquid)
+  }
+
+  prove every leader, group in members {
+    group.all_distinct(liquid => liquid)
+      and every liquid in group { 0 <= liquid < table.size() and leaders[liquid] == leader }
+  }
+
+  prove every leader, group in members {
+    if group.size > 1 {
+      group[0] != group[1] and leaders[group[0]] == leader and leaders[group[1]] == leader
+    }
+  }
+
+  members.filter(group => group.size > 1)
 }
 
 // For each liquid, the first liquid of its group.
-fn group_leaders(table: Table, tubes: [Tube]) -> List<Int> {
+fn group_leaders(table: Table) -> List<Int> {
   // A liquid that can be taken for another is in its group.
-  claim is_grouped(table, tubes, result, (table.size(), 0))
+  claim is_grouped(table, result, (table.size(), 0))
 
   // Liquids are only grouped if a wrong labeling really does pass every test.
-  claim is_in_order(result) or has_mix_up(table, tubes)
+  claim groups_only_lookalikes(table, result)
 
+  tubes = labelings.every_test(table)
   var grid = Grid(table.size()), leaders = List.filled_by(table.size(), liquid => Int(liquid))
   _ = grid.deduce(table, tubes)
   for bottle in 0..table.size() {
     for liquid in 0..table.size() {
-      invariant is_grouped(table, tubes, leaders, (bottle, liquid))
-      invariant is_in_order(leaders) or has_mix_up(table, tubes)
+      invariant is_grouped(table, leaders, (bottle, liquid))
+      invariant groups_only_lookalikes(table, leaders)
 
       if leaders[bottle] == leaders[liquid] { continue }
       mix_up = search.find(table, tubes, search.assuming(grid, Cell { bottle, liquid }))
       if mix_up is none { continue }
       prove if mix_up is some(found) { found[bottle] == liquid }
+      prove can_pass_for(table, bottle, liquid)
+      prove is_lookalike(table, bottle) and is_lookalike(table, liquid)
       leaders = merged(leaders, leaders[bottle], leaders[liquid])
     }
   }
@@ -57,20 +104,20 @@ fn merged(leaders: [Int], one: Int, other: Int) -> List<Int> {
 }
 
 // Covers the pairs of a bottle and a liquid that come before `next`.
-spec fn is_grouped(table: Table, tubes: [Tube], leaders: [Int], next: (Int, Int)) -> Bool {
-  leaders.size == table.size() and every labeling: List<Int> {
-    every bottle, liquid in labeling {
-      if fits(table, tubes, labeling) and (bottle, liquid) < next {
-        leaders[bottle] == leaders[liquid]
+spec fn is_grouped(table: Table, leaders: [Int], next: (Int, Int)) -> Bool {
+  leaders.size == table.size() and every bottle, leader in leaders {
+    0 <= leader < leaders.size and every liquid in 0..leaders.size {
+      if can_pass_for(table, bottle, liquid) and (bottle, liquid) < next {
+        leader == leaders[liquid]
       }
     }
   }
 }
 
-spec fn is_in_order(liquids: [Int]) -> Bool {
-  every position, liquid in liquids { liquid == position }
-}
-
-spec fn has_mix_up(table: Table, tubes: [Tube]) -> Bool {
-  any labeling: List<Int> { fits(table, tubes, labeling) and not is_in_order(labeling) }
+spec fn groups_only_lookalikes(table: Table, leaders: [Int]) -> Bool {
+  every liquid, leader in leaders {
+    every other in 0..leaders.size {
+      if other != liquid and leaders[other] == leader { is_lookalike(table, liquid) }
+    }
+  }
 }

@@ -23,7 +23,8 @@ pub type Puzzle {
   }
 
 pub fn make(table: Table, seed: Seed) -> Puzzle {
-  claim if succeeds { identical(result.table, table) }
+  claim fails == lookalikes.has_any(table)
+  claim if succeeds { identical(result.table, table) and result.seed == seed }
 
   lookalikes.refuse_any(table)
   var rng = random.new(seed), answer = List.filled_by(table.size(), liquid => Int(liquid))
