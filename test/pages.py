@@ -1,6 +1,7 @@
 #!/usr/bin/env python3
 """Runs the built program on small, large and awkward tables, and parses its pages as XML."""
 import os
+import re
 import subprocess
 import xml.etree.ElementTree as xml
 
@@ -25,9 +26,20 @@ for lines in make("--liquids", "3"):
 for lines in make("--liquids", "16"):
     assert "P" in lines and "Q" not in lines
 
-for lines in make("-", table=chain([f"liquid{n}" for n in range(28)])):
-    assert "AB" in lines and "liquid27" in lines
-
 awkward = ["<script>", "R&D's", "Cu2+", "thé", "x" * 200]
 for lines in make("-", table=chain(awkward + ["bell\a"])):
     assert all(name in lines for name in awkward)
+
+# Past Z, the key's labels still explain the sheet's tubes, and its sentences agree with its labels.
+names = [f"liquid{n}" for n in range(28)]
+sheet, key = make("-", table=chain(names))
+for lines in sheet, key:
+    assert "AB" in lines and "liquid27" in lines
+holds = dict(zip(key[2:58:2], key[3:58:2]))
+assert sorted(holds.values()) == sorted(names)
+assert set(re.findall(r"\b([A-Z]+) is (liquid\d+)", " ".join(key))) == set(holds.items())
+tubes = re.findall(r'Tube \d+ (\w+) \+ (\w+) (no change|red, "\d+")', " ".join(sheet))
+assert len(tubes) == sum(line.startswith("Tube ") for line in sheet) >= 14
+for *bottles, seen in tubes:
+    first, second = sorted(names.index(holds[bottle]) for bottle in bottles)
+    assert seen == (f'red, "{first}"' if second == first + 1 else "no change")
