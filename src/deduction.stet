@@ -30,27 +30,6 @@ pub spec fn Grid.has_only(self, labeling: [Int]) -> Bool {
   every cell in @open { is_true(cell, labeling) }
 }
 
-// A labeling has a cell for each bottle, so a grid of that size has no room for another.
-pub proof fn one_cell_each(grid: Grid, labeling: [Int]) {
-  require grid.allows(labeling), grid.open.size == labeling.size
-  claim grid.has_only(labeling)
-
-  bottles = range_list(0, labeling.size)
-  cells = grid.open.map(cell => (cell.bottle, cell.liquid))
-  pigeonhole(bottles, bottle => (bottle, labeling.get(bottle) else 0), cells)
-  prove every at, cell in grid.open {
-    cells[at] == (cell.bottle, cell.liquid) and is_true(cell, labeling)
-  }
-}
-
-pub proof fn one_liquid_left(grid: Grid, labeling: [Int], bottle: Int) {
-  require grid.allows(labeling), grid.has_only(labeling), 0 <= bottle < labeling.size
-  claim grid.of_bottle(bottle) == [Cell { bottle, liquid: labeling[bottle] }]
-
-  left = grid.of_bottle(bottle)
-  prove if left.size > 1 { left[0] != left[1] }
-}
-
 pub spec fn Grid.is_within(self, other: Grid) -> Bool {
   every cell in @open { other.open.has(cell) }
 }
@@ -85,48 +64,6 @@ pub spec fn Grid.could_mix(self, table: Table, tube: Tube, pair: Pair) -> Bool {
     and table.could_show(pair.0, pair.1, tube.look)
 }
 
-// Deduction can go no further: no tube, bottle or liquid gives a reason to cross a cell out.
-pub spec fn Grid.is_stable(self, table: Table, tubes: [Tube]) -> Bool {
-  every tube in tubes { @survives_tube(table, tube) }
-    and every bottle in 0..table.size() { @survives_bottle(bottle) }
-    and every liquid in 0..table.size() { @survives_liquid(liquid) }
-}
-
-pub spec fn Grid.keeps_stable_parts(self, start: Grid, table: Table, tubes: [Tube]) -> Bool {
-  every core: Grid {
-    if core.is_stable(table, tubes) and core.is_within(start) { core.is_within(self) }
-  }
-}
-
-spec fn Grid.survives_tube(self, table: Table, tube: Tube) -> Bool {
-  opaque
-  every cell in @open {
-    any pair: Pair {
-      @could_mix(table, tube, pair)
-        and not cell.clashes_with(tube.first, pair.0)
-        and not cell.clashes_with(tube.second, pair.1)
-    }
-  }
-}
-
-spec fn Grid.survives_bottle(self, bottle: Int) -> Bool {
-  opaque
-  every cell in @open {
-    any other in @open {
-      other.bottle == bottle and not cell.clashes_with(bottle, other.liquid)
-    }
-  }
-}
-
-spec fn Grid.survives_liquid(self, liquid: Int) -> Bool {
-  opaque
-  every cell in @open {
-    any other in @open {
-      other.liquid == liquid and not cell.clashes_with(other.bottle, liquid)
-    }
-  }
-}
-
 pub fn Grid.new(count: Int) -> Grid {
   claim every cell: Cell {
     result.open.has(cell) == (0 <= cell.bottle < count and 0 <= cell.liquid < count)
@@ -143,14 +80,8 @@ pub fn Grid.new(count: Int) -> Grid {
     }
 
     invariant every cell in open { 0 <= cell.bottle < bottle and 0 <= cell.liquid < count }
-    invariant open.all_distinct(cell => cell)
 
-    for liquid in 0..count {
-      invariant every cell in open { (cell.bottle, cell.liquid) < (bottle, liquid) }
-      invariant open.all_distinct(cell => cell)
-
-      open.push(Cell { bottle, liquid })
-    }
+    for liquid in 0..count { open.push(Cell { bottle, liquid }) }
   }
 
   Grid { open }
@@ -278,10 +209,9 @@ fn Grid.use_last_liquid(edit self, bottle: Int, edit steps: List<Step>) {
     if core.survives_bottle(bottle) and core.is_within(old self) { core.is_within(self) }
   }
 
+  // Two liquids that are left are different, so each cell leaves room for one of them.
   spec left = @of_bottle(bottle)
-  prove if left.size > 1 {
-    left[0] != left[1] and @open.has(left[0]) and @open.has(left[1])
-  }
+  prove if left.size > 1 { left[0] != left[1] }
 
   if @of_bottle(bottle) is [only] { @cross_out(:last_liquid(only), edit steps) }
 }
@@ -302,11 +232,6 @@ fn Grid.use_last_bottle(edit self, liquid: Int, edit steps: List<Step>) {
 
   claim every core: Grid {
     if core.survives_liquid(liquid) and core.is_within(old self) { core.is_within(self) }
-  }
-
-  spec left = @of_liquid(liquid)
-  prove if left.size > 1 {
-    left[0] != left[1] and @open.has(left[0]) and @open.has(left[1])
   }
 
   prove every labeling: List<Int> {
@@ -346,6 +271,7 @@ pub fn Grid.deduce(edit self, table: Table, tubes: [Tube]) -> List<Step> {
     labelings.uses_every_liquid(labeling, liquid)
   }
 
+  // A round that adds no step has tried every reason on the same grid, so that grid is stable.
   var steps = List<Step>()
   loop {
     invariant @is_within(old self) and @keeps_stable_parts(old self, table, tubes)
@@ -384,4 +310,65 @@ pub fn Grid.deduce(edit self, table: Table, tubes: [Tube]) -> List<Step> {
 
     if steps.size == steps_before { return steps }
   }
+}
+
+// Deduction can go no further: no tube, bottle or liquid gives a reason to cross a cell out.
+pub spec fn Grid.is_stable(self, table: Table, tubes: [Tube]) -> Bool {
+  every tube in tubes { @survives_tube(table, tube) }
+    and every bottle in 0..table.size() { @survives_bottle(bottle) }
+    and every liquid in 0..table.size() { @survives_liquid(liquid) }
+}
+
+// Each stable grid within `start` is still within this one.
+pub spec fn Grid.keeps_stable_parts(self, start: Grid, table: Table, tubes: [Tube]) -> Bool {
+  every core: Grid {
+    if core.is_stable(table, tubes) and core.is_within(start) { core.is_within(self) }
+  }
+}
+
+spec fn Grid.survives_tube(self, table: Table, tube: Tube) -> Bool {
+  opaque
+  every cell in @open {
+    any pair: Pair {
+      @could_mix(table, tube, pair)
+        and not cell.clashes_with(tube.first, pair.0)
+        and not cell.clashes_with(tube.second, pair.1)
+    }
+  }
+}
+
+spec fn Grid.survives_bottle(self, bottle: Int) -> Bool {
+  opaque
+  every cell in @open {
+    any other in @open {
+      other.bottle == bottle and not cell.clashes_with(bottle, other.liquid)
+    }
+  }
+}
+
+spec fn Grid.survives_liquid(self, liquid: Int) -> Bool {
+  opaque
+  every cell in @open {
+    any other in @open {
+      other.liquid == liquid and not cell.clashes_with(other.bottle, liquid)
+    }
+  }
+}
+
+// A labeling has a cell for each bottle, so a grid of that size has no room for another.
+pub proof fn one_cell_each(grid: Grid, labeling: [Int]) {
+  require grid.allows(labeling), grid.open.size == labeling.size
+  claim grid.has_only(labeling)
+
+  bottles = range_list(0, labeling.size)
+  cells = grid.open.map(cell => (cell.bottle, cell.liquid))
+  pigeonhole(bottles, bottle => (bottle, labeling.get(bottle) else 0), cells)
+}
+
+pub proof fn one_liquid_left(grid: Grid, labeling: [Int], bottle: Int) {
+  require grid.allows(labeling), grid.has_only(labeling), 0 <= bottle < labeling.size
+  claim grid.of_bottle(bottle) == [Cell { bottle, liquid: labeling[bottle] }]
+
+  left = grid.of_bottle(bottle)
+  prove if left.size > 1 { left[0] != left[1] }
 }

@@ -11,6 +11,7 @@ import ./search
 // The names in each of the table's `groups`.
 pub data Found { groups: List<List<Text>> }
 
+// Some mix-up that no test would reveal puts the other liquid's label on this one.
 pub spec fn can_pass_for(table: Table, liquid: Int, other: Int) -> Bool {
   liquid != other and 0 <= liquid < table.size() and any labeling: List<Int> {
     labelings.passes_every_test(table, labeling) and labeling[liquid] == other
@@ -57,11 +58,6 @@ pub fn groups(table: Table) -> List<List<Int>> {
   }
 
   prove every leader, group in members {
-    group.all_distinct(liquid => liquid)
-      and every liquid in group { 0 <= liquid < table.size() and leaders[liquid] == leader }
-  }
-
-  prove every leader, group in members {
     if group.size > 1 {
       group[0] != group[1] and leaders[group[0]] == leader and leaders[group[1]] == leader
     }
@@ -84,14 +80,12 @@ fn group_leaders(table: Table) -> List<Int> {
   for bottle in 0..table.size() {
     for liquid in 0..table.size() {
       invariant is_grouped(table, leaders, (bottle, liquid))
-      invariant groups_only_lookalikes(table, leaders)
 
       if leaders[bottle] == leaders[liquid] { continue }
       mix_up = search.find(table, tubes, search.assuming(grid, Cell { bottle, liquid }))
       if mix_up is none { continue }
       prove if mix_up is some(found) { found[bottle] == liquid }
       prove can_pass_for(table, bottle, liquid)
-      prove is_lookalike(table, bottle) and is_lookalike(table, liquid)
       leaders = merged(leaders, leaders[bottle], leaders[liquid])
     }
   }

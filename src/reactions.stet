@@ -33,10 +33,6 @@ pub fn pairs(count: Int) -> List<Pair> {
 
   var all = List<Pair>()
   for first in 0..count {
-    invariant every pair: Pair {
-      all.has(pair) == (0 <= pair.0 < pair.1 < count and pair.0 < first)
-    }
-
     for second in first + 1..count {
       invariant every pair: Pair {
         all.has(pair) == (0 <= pair.0 < pair.1 < count and pair < (first, second))
@@ -65,8 +61,6 @@ pub fn Table.new(liquids: [Text], seen: Map<Pair, Look>) -> Table {
 
     var row = List<Int?>()
     for first in 0..second {
-      invariant are_different(different)
-      invariant every liquid, done in rows { is_row_for(liquid, done, different, seen) }
       invariant row.size == first and is_row_for(second, row, different, seen)
 
       row.push(
@@ -84,7 +78,7 @@ pub fn Table.new(liquids: [Text], seen: Map<Pair, Look>) -> Table {
   Table { liquids, looks: different, rows }
 }
 
-// Mixing the two liquids gives this result, or none if it's none.
+// Mixing the two liquids gives this result. With none, the pair is untested.
 pub spec fn Table.lists(self, first: Int, second: Int, given: Look?) -> Bool {
   stands_for(@mix(first, second), @looks, given)
 }

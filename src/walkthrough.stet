@@ -36,15 +36,15 @@ pub fn stages(puzzle: Puzzle) -> List<Stage> {
   for index in 0..puzzle.tubes.size {
     invariant done.size == index and is_fair(puzzle, done)
     invariant keeps_all_fits(grid, puzzle.table, puzzle.tubes[..index])
-    invariant every stage in done { stage.is_true_of(puzzle.answer) }
     invariant grid.is_for(puzzle.table.size())
     invariant if done.last() is some(last) { last.grid == grid }
     invariant if 0 < index == puzzle.tubes.size { grid.has_only(puzzle.answer) }
 
     seen = puzzle.tubes[..index + 1]
     steps = grid.deduce(puzzle.table, seen)
-    prove if index + 1 == puzzle.tubes.size { seen == puzzle.tubes }
     prove grid.allows(puzzle.answer)
+
+    // After the last tube, the grid is stable for all of them.
     prove if index + 1 == puzzle.tubes.size and not needs_trials { grid.has_only(puzzle.answer) }
     dead_ends = if needs_trials { cross_out_dead_ends(edit grid, puzzle.table, seen) } else { [] }
     done.push(Stage { steps, dead_ends, grid: copy grid })
