@@ -42,6 +42,15 @@ test "each panel pictures its own tube" {
   })
 }
 
+test "only an identified liquid gets a ring, and what's still possible is left blank" {
+  meanings = reading.read(draw(puzzles.make(model.kitchen(), 1))).meanings()
+  expect meanings.size == 4
+  for shapes, meaning in meanings {
+    expect shapes.any(shape => shape.starts_with("circle ")) == (meaning == "identified")
+    expect shapes.is_empty() == (meaning == "still possible")
+  }
+}
+
 test "read by their headings and the legend, the grids cross out each wrong identity once" {
   for_each_key((puzzle, page) => {
     meanings = page.meanings()

@@ -10,6 +10,25 @@ test "two ways to say the same thing are one result" {
   expect not parse("pink").is_same_as(parse("pink \"slowly\""))
 }
 
+test "each other word for an effect or a shade means that one" {
+  (typed, caption) = each(
+    ("colourless", "colorless"),
+    ("milky", "cloudy"),
+    ("bubbly fizz fizzes fizzy gas", "bubbles"),
+    ("foams foamy froth", "foam"),
+    ("curdles curds lumps", "clumps"),
+    ("precipitate", "sediment"),
+    ("separates", "layers"),
+    ("slime thickens", "gel"),
+    ("glow", "glows"),
+    ("warms", "warm"),
+    ("cools", "cold"),
+    ("light red", "pale red"),
+    ("deep red", "dark red"),
+  )
+  expect parse(typed).caption() == caption
+}
+
 test "what can't be drawn faithfully is refused" {
   expect parse(" ") fails :empty
   expect parse("no bubbles") fails :unknown_word("no")
