@@ -45,13 +45,31 @@ liquids took 3 seconds, 16 took 25, and 20 hadn't finished in two minutes.
 in its bottles, the key's labeling fits all the tubes, and no other labeling does. It's proved that
 the check ensures this, and that no puzzle can skip it.
 
-**Proved:**
-- The key's grids never lose what a bottle really holds, or anything that the tubes so far allow.
-- The search for lookalikes groups any two liquids that its tests could confuse, and groups none
-  unless a wrong labeling passes them all. Giving it the tests and naming its groups is only tested.
+**Proved,** for tables of any size:
+- Once its lines are read, the table gives each pair the result on that pair's line, or else the one
+  on the `otherwise` line, in either order of mixing. The solver counts two results as one exactly
+  when their color, effects and quoted words match. Reading a line, and deciding whether two names or
+  two quoted phrases match, are only tested.
+- A table is refused for lookalikes exactly when some wrong labeling would pass every available
+  test. Two liquids that could be confused are in one group, and no group has a liquid that couldn't
+  be confused. That unrelated groups are kept apart, and printing their names, are only tested.
+- The key's reasoning never crosses out what a bottle really holds, or anything that the tubes so far
+  allow, and it ends with just that one liquid for each bottle. Each of its reasons is true of the
+  real bottles, and each list of mixes has just the pairs that the table and the grid still allow.
+  These proofs stop before anything is put into words, counted or drawn.
 
-**Only tested:** reading the table and looking up a pair in it, which all of the above rely on; that
-a puzzle is found for every table without lookalikes, and has no spare tube; that the key ends with
-one liquid for each bottle; inventing tables; and all wording and drawing, including that every color
-is named. The tests compare with a solver that tries every labeling, and solve finished sheets from
-their printed words alone.
+The proofs are about runs that finish. They don't say that a search ends, or that no check fails.
+
+**Only tested:**
+- That a puzzle is found for every table without lookalikes, and has no spare tube. These tests
+  compare with a solver that tries every labeling, on up to six liquids.
+- The sheet, which is read back by where things are on the page. Its words alone lead to the one
+  answer, each picture is the one for its caption, and its grid and labels are blank.
+- The key, which is read back in the same way, on up to ten liquids. That covers each label, tube and
+  mark, and that each sentence follows from the tubes so far. One key of 28 bottles has its labels
+  checked against its sheet.
+- That every color is named, and is painted in that hue. The effects are compared with
+  src/golden/effects.svg, which was checked by eye.
+- Inventing tables, the messages and exit codes, and which page goes in which file.
+
+Nothing checks that text fits its box in the reader's font, since its width is an estimate.
