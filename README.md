@@ -52,13 +52,14 @@ the check ensures this, and that no puzzle can skip it.
   two quoted phrases match, are only tested.
 - A table is refused for lookalikes exactly when some wrong labeling would pass every available
   test. Two liquids that could be confused are in one group, and no group has a liquid that couldn't
-  be confused. That unrelated groups are kept apart, and printing their names, are only tested.
+  be confused. That unrelated groups are kept apart, that `check` runs this search, and printing the
+  names are only tested.
 - The key's reasoning never crosses out what a bottle really holds, or anything that the tubes so far
   allow, and it ends with just that one liquid for each bottle. Each of its reasons is true of the
-  real bottles, and each list of mixes has just the pairs that the table and the grid still allow.
-  These proofs stop before anything is put into words, counted or drawn.
+  real bottles, so each list of mixes includes the real one. These proofs stop before
+  anything is put into words, counted or drawn.
 
-The proofs are about runs that finish. They don't say that a search ends, or that no check fails.
+The proofs are about runs that finish. They don't rule out an endless search or a crash.
 
 **Only tested:**
 - That a puzzle is found for every table without lookalikes, and has no spare tube. These tests
