@@ -97,6 +97,26 @@ test "liquids that can't be told apart are reported in place of a puzzle" with s
   })
 }
 
+// Makes a puzzle in which only these two results could tell vinegar from lemon juice.
+fn make_with(one: Str, other: Str) -> CommandResult {
+  mixes = "vinegar + soda = {one}\nlemon juice + soda = {other}\notherwise = red"
+  run_command("make - -o out", input: "liquids: vinegar, lemon juice, soda\n{mixes}")
+}
+
+const acids_report = """
+  bottles: no available test can tell vinegar and lemon juice apart
+  bottles: leave some of those out, or add a liquid that reacts differently with them
+
+  """
+
+test "a puzzle doesn't turn on which hyphen or apostrophe was typed" with scenarios {
+  with_tool(() => {
+    refusal = CommandResult { exit_code: 1, stderr: acids_report }
+    expect make_with(`"egg-like smell"`, "\"egg\u{2011}like smell\"") == refusal
+    expect make_with(`"it's hot"`, "\"it\u{2019}s hot\"") == refusal
+  })
+}
+
 test "make invents the same table that invent prints" with scenarios {
   with_tool(() => {
     table = run_command("invent -n 4 -s 9").stdout
