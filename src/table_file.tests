@@ -38,6 +38,39 @@ test "a character that doesn't print makes no difference to a name or a result" 
   expect mistakes_in("liquids: milk, {hidden}") == "line 1: a liquid's name is blank"
 }
 
+// A reader takes all the typings in a row for one thing, and each row for a different thing.
+const typings: List<List<Text>> = [
+  ["-", " - ", "\u{2010}", "\u{2011}", "\u{2013}", "\u{2014}", "\u{2212}", "\u{207b}"],
+  ["'", "`", "\u{b4}", "\u{2bc}", "\u{2018}", "\u{2019}", "\u{2032}"],
+  ["°C", " °c", "℃", "\u{ba}C", "\u{2da}C"],
+  ["2", "₂", "²", "\u{ff12}"],
+  ["+", "⁺"],
+  ["1/4", "¼"],
+  ["é", "É", "e\u{301}", "e\u{ad}\u{301}"],
+  ["e"],
+  ["."],
+]
+
+fn type_out(rows: [Int], edit rng: random.Rng) -> Text {
+  middle = rows.map(row => typings[row][rng.below(typings[row].size)])
+  "x{middle.join("")}x{["", "."][rng.below(2)]}"
+}
+
+test "two names or two notes match exactly when they read the same" (seed: u32) {
+  var rng = random.new(seed)
+  rows = List.filled_by(1 + rng.below(4), _ => Int(rng.below(typings.size)))
+  var other_rows = copy rows
+  if rng.below(3) == 0 { other_rows[0] = rng.below(typings.size) }
+  if rng.below(3) == 0 { _ = other_rows.pop() }
+  one = type_out(rows, edit rng)
+  other = type_out(other_rows, edit rng)
+
+  table = parse("liquids: a, b, c\na + b = \"{one}\"\notherwise = \"{other}\"")
+  expect (table.mix(0, 1) == table.mix(0, 2)) == (rows == other_rows)
+  expect mistakes_in("liquids: {one}, {other}\notherwise = red").ends_with(" is listed twice")
+    == (rows == other_rows)
+}
+
 // Ways to type a result, each with the caption that it should get.
 const spellings: List<(Text, Text)> = [
   ("red", "red"),
