@@ -21,8 +21,9 @@
 - `make` says when a table can't be solved without trial and error. An invented table always can.
 - Results are compared by what's seen, so `fizzes, pink` is `pink with bubbles`, and both are printed
   as "pink, bubbles". A word that can't be drawn is refused unless it's in quotes.
-- Names and quoted words are compared without regard to case, extra spaces, or characters that don't
-  print, such as a soft hyphen.
+- Names and quoted words are compared without regard to case, spaces, a closing period, the style of
+  a dash or an apostrophe, or characters that don't print, such as a soft hyphen. `CO₂` is `CO2`, and
+  `℃` is `°C`. Where two results match, one spelling is printed for both.
 - A liquid's name can't contain a comma or `=`, or begin with `#`. It may contain `+`, but a line
   that could then be about either of two pairs is refused.
 - Every shuffle is equally likely, even the one that leaves the bottles in the table's order.

@@ -63,7 +63,7 @@ fn Draft.read_liquids(edit self, line: Str) {
   for typed in names.split(',') {
     name = tidy(typed)
     if key_of(name).is_empty() { fail BadLine { message: "a liquid's name is blank" } }
-    if name.has('=') or name.starts_with("#") {
+    if name.has('=') or key_of(name).starts_with("#") {
       fail BadLine { message: "a liquid's name can't contain = or begin with #" }
     }
 

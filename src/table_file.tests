@@ -114,7 +114,7 @@ test "mistakes in the list of liquids" {
   expect mistakes_in("liquids: a") == "line 1: list several liquids, with commas between"
   expect mistakes_in("liquids: a,,b") == "line 1: a liquid's name is blank"
   expect mistakes_in("liquids: a, b, A") == "line 1: A is listed twice"
-  expect mistakes_in("liquids: a, {each("#1", "pH=2")}")
+  expect mistakes_in("liquids: a, {each("#1", "\u{200b}#1", "\u{ff03}1", "pH=2")}")
     == "line 1: a liquid's name can't contain = or begin with #"
 }
 

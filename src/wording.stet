@@ -3,16 +3,30 @@ import unicode
 
 pub fn tidy(typed: Str) -> Text { unicode.words(typed).join(" ") }
 
-// Words that read the same on paper have the same key. Pasted text can hide characters that don't
-// print, such as a soft hyphen, and a puzzle mustn't turn on one.
+// Words that read the same on paper have the same key, so that a puzzle can't turn on how they were
+// typed or where they were pasted from.
 pub fn key_of(typed: Str) -> Text {
-  var visible = ""
+  // NFKC spells out signs such as ℃ and ₂. It would spoil some marks, and it brings in others.
+  spelled_out = with_plain_marks(unicode.nfkc(with_plain_marks(typed)))
+  unicode.name_key(tidy(spelled_out).replace(" ", "").trim_suffix("."))
+}
+
+// Puts one mark for all those that look like it, and leaves out what doesn't print.
+fn with_plain_marks(typed: Str) -> Text {
+  var plain = ""
   for character in tidy(typed).chars {
     if unicode.is_default_ignorable(character) or character.is_unsafe_to_print() { continue }
-    visible.push_char(character)
+    plain.push_char(match character {
+      '`' | '´' | 'ʼ' | '‘' | '’' | '\u{2032}' => '\''
+      '“' | '”' | '\u{2033}' => '"'
+      'º' | '˚' => '°'
+      '\u{2044}' => '/'  // A fraction's slash.
+      '\u{2212}' => '-'  // A minus sign.
+      else => if unicode.category(character) is :dash_punctuation { '-' } else { character }
+    })
   }
 
-  unicode.name_key(tidy(visible))
+  plain
 }
 
 // Writes a list as in "milk, water and vinegar".
