@@ -117,6 +117,14 @@ test "a puzzle doesn't turn on which hyphen or apostrophe was typed" with scenar
   })
 }
 
+test "\"no change\" may be typed with its quotes, as the hint shows it" with scenarios {
+  with_tool(() => {
+    expect make_with("", "no change").stderr.ends_with("or write \"no change\"\n")
+    expect make_with(`"no change"`, "no change")
+      == CommandResult { exit_code: 1, stderr: acids_report }
+  })
+}
+
 test "make invents the same table that invent prints" with scenarios {
   with_tool(() => {
     table = run_command("invent -n 4 -s 9").stdout
