@@ -108,6 +108,31 @@ test "each pair gives what was typed for it, and only equal results share a numb
   }
 }
 
+test "quotes around words that the program knows make no difference" (
+  color: looks.Color?,
+  effects: List<looks.Effect>,
+  seed: u32,
+) {
+  var rng = random.new(seed), parts = List<Text>()
+  if color is some(known) { parts.push(known.words()) }
+  for effect in effects.first_items(3) {
+    if effect is not :colorless or color is none { parts.push(effect.name) }
+  }
+
+  if parts.is_empty() {
+    parts.push(["No change", "nothing", "untested"][rng.below(3)])
+  }
+
+  rng.shuffle(edit parts)
+  from = rng.below(parts.size)
+  to = from + 1 + rng.below(parts.size - from)
+  inside = "{parts[from..to].join(" and ")}{["", "."][rng.below(2)]}"
+  quoted = "{parts[..from].join(" ")} \"{inside}\" {parts[to..].join(" ")}"
+
+  start = "liquids: a, b\na + b ="
+  expect parse("{start} {quoted}") == parse("{start} {parts.join(" ")}")
+}
+
 test "mistakes in the list of liquids" {
   expect mistakes_in("") == start_hint
   expect mistakes_in("a + b = red") == "line 1: {start_hint}"
