@@ -33,7 +33,8 @@ never mixed in the puzzle. A result is `no change`, or any of these together:
   brown, black, gray or white. It may be `pale` or `dark`.
 - **Effects:** colorless, cloudy, bubbles, foam, clumps, sediment, crystals, layers, gel, glows, warm
   and cold.
-- **Your own words** in double quotes, which are printed but not drawn.
+- **Your own words** in double quotes, which are printed but not drawn. If the result could be drawn
+  without the quotes, they're ignored, so `pink "fizzes"` is `pink, bubbles`.
 
 Four to six liquids suit a page, and take no time. A larger puzzle makes a larger picture, which is
 shrunk to fit the paper. Many liquids with few kinds of result are slow: with only two kinds, 12

@@ -1,7 +1,7 @@
 // What is seen in a test tube. A tube's picture and its caption are both made from one Look, so
 // they can't disagree.
 import unicode
-import ./wording { key_of, tidy }
+import ./wording { key_of, plainly, tidy }
 
 pub table Hue | rgb: (u8, u8, u8) {
   red         | (222, 52, 52)
@@ -71,10 +71,19 @@ pub fn Look.is_same_as(self, other: Look) -> Bool {
 // Reads a description such as `pale pink with bubbles "smells sour"`.
 pub fn parse(description: Str) -> Look {
   (unquoted, note) = split_note(description)
-  lowered = unicode.lower(unquoted).replace(",", " ")
+  if note.is_empty() { return parse_drawable(unquoted) }
+  drawn = parse_drawable(unquoted) catch :empty { Look {} }
+
+  // Quotes alone mustn't make a different result, so the words in them are drawn if they can be.
+  outside = if drawn == Look {} { "" } else { drawn.caption() }
+  parse_drawable("{plainly(note)} {outside}") catch _ { Look { ..drawn, note } }
+}
+
+fn parse_drawable(description: Str) -> Look {
+  lowered = unicode.lower(description).replace(",", " ")
   words = unicode.words(lowered).filter(word => not filler_words.has(word))
-  if words.is_empty() and note.is_empty() { fail Problem.empty }
-  if unchanged.has(words.join(" ")) { return Look { note } }
+  if words.is_empty() { fail Problem.empty }
+  if unchanged.has(words.join(" ")) { return Look {} }
 
   var color: Color? = none, shade = Shade.plain, effects = List<Effect>()
   for word in words {
@@ -93,7 +102,7 @@ pub fn parse(description: Str) -> Look {
 
   if shade is not :plain { fail Problem.shade_alone }
   if color is not none and effects.has(:colorless) { fail Problem.two_colors }
-  Look { color, effects: Effect.all.filter(effect => effects.has(effect)), note }
+  Look { color, effects: Effect.all.filter(effect => effects.has(effect)) }
 }
 
 // Returns the text outside the quotes, and the text inside them.

@@ -29,6 +29,21 @@ test "each other word for an effect or a shade means that one" {
   expect parse(typed).caption() == caption
 }
 
+test "quoted words that can't be drawn with the rest are kept as they were typed" {
+  caption = each(
+    `"lots of bubbles"`,
+    `"and"`,
+    `blue, "white precipitate"`,
+    `colorless, "yellow sediment"`,
+    `purple, "no change"`,
+    `foam, "dark"`,
+  )
+  expect parse(caption).caption() == caption
+}
+
+expect parse(`no change "warm"`) == parse("warm")
+expect parse(`red "pale"`) == parse("pale red")
+
 test "what can't be drawn faithfully is refused" {
   expect parse(" ") fails :empty
   expect parse("no bubbles") fails :unknown_word("no")
@@ -51,7 +66,7 @@ test "a caption alone tells a result from every other" (
   has_note: Bool,
 ) {
   effects = Effect.all.filter(effect => chosen.has(effect))
-  look = Look { color, effects, note: if has_note { "red, foam" } else { "" } }
+  look = Look { color, effects, note: if has_note { "red, foam, slowly" } else { "" } }
   if color is not none and effects.has(:colorless) {
     expect parse(look.caption()) fails :two_colors
   } else {

@@ -78,7 +78,8 @@ fn Draft.read_liquids(edit self, line: Str) {
 
 fn parse_entry(description: Str) -> Entry {
   if key_of(description) == "untested" { return :untested }
-  :seen(looks.parse(description) catch problem { fail BadLine { message: problem.message() } })
+  look = looks.parse(description) catch problem { fail BadLine { message: problem.message() } }
+  if look.is_same_as(Look { note: "untested" }) { :untested } else { :seen(look) }
 }
 
 // A name may have a plus of its own, as "Cu2+" does, so each plus is tried as the divider.

@@ -5,10 +5,13 @@ pub fn tidy(typed: Str) -> Text { unicode.words(typed).join(" ") }
 
 // Words that read the same on paper have the same key, so that a puzzle can't turn on how they were
 // typed or where they were pasted from.
-pub fn key_of(typed: Str) -> Text {
+pub fn key_of(typed: Str) -> Text { unicode.name_key(plainly(typed).replace(" ", "")) }
+
+// The same words, without their typography or a closing period.
+pub fn plainly(typed: Str) -> Text {
   // NFKC spells out signs such as ℃ and ₂. It would spoil some marks, and it brings in others.
   spelled_out = with_plain_marks(unicode.nfkc(with_plain_marks(typed)))
-  unicode.name_key(tidy(spelled_out).replace(" ", "").trim_suffix("."))
+  tidy(spelled_out).trim_suffix(".")
 }
 
 // Puts one mark for all those that look like it, and leaves out what doesn't print.
