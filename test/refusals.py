@@ -1,0 +1,17 @@
+#!/usr/bin/env python3
+"""Has the built program check a long shelf of acids and bases, which mustn't take minutes."""
+import os
+import subprocess
+
+acids = [f"acid{n}" for n in range(8)]
+bases = [f"base{n}" for n in range(10)]
+mixes = [f"{acid} + {base} = bubbles" for acid in acids for base in bases]
+table = "\n".join([f"liquids: {', '.join(acids + bases)}", *mixes, "otherwise = no change"])
+
+command = [os.environ["PROGRAM"], "check", "-"]
+done = subprocess.run(command, input=table, text=True, capture_output=True, timeout=30)
+assert done.returncode == 1
+assert done.stderr.splitlines()[:-1] == [
+    f"bottles: no available test can tell {', '.join(names[:-1])} and {names[-1]} apart"
+    for names in (acids, bases)
+]
