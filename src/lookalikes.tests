@@ -1,3 +1,4 @@
+import random
 import ./model
 import ./table_file
 
@@ -34,4 +35,23 @@ test "the liquids reported are those that trying every labeling can get wrong" {
       }
     }
   })
+}
+
+// Far too many liquids to try every labeling, or even every order within one family.
+test "large families of liquids that react alike are found in good time" {
+  size = each(1..=9)
+  third_size = each(0..=3)
+  sizes = [size, 19 - size - third_size, third_size]
+  var rng = random.new(size), families = List<Int>(), lines = List<Text>()
+  for family, members in sizes { families.grow_by(members, family) }
+  rng.shuffle(edit families)
+  for (first, second) in reactions.pairs(families.size) {
+    if families[first] != families[second] { lines.push("L{first} + L{second} = bubbles") }
+  }
+
+  // Only its size marks a family out, so two of the same size can be swapped.
+  liquids = List.filled_by(families.size, liquid => Int(liquid))
+  expected = liquids.group_by(liquid => sizes[families[liquid]]).values()
+  expect groups_in(liquids.map(liquid => "L{liquid}").join(", "), lines.join("\n"))
+    == "{expected.filter(group => group.size > 1)}"
 }
