@@ -12,7 +12,7 @@ pub fn find(table: Table, tubes: [Tube], start: Grid) -> List<Int>? {
 
   var grid = copy start
   _ = grid.deduce(table, tubes)
-  if is_dead_end(grid, table.size()) { return none }
+  if is_dead_end(grid, table.size()) or is_overbooked(grid, table.size()) { return none }
   if next_guess(grid, table.size()) is some(guess) {
     return find(table, tubes, assuming(grid, guess)) else find(table, tubes, without(grid, guess))
   }
@@ -66,6 +66,35 @@ fn is_dead_end(grid: Grid, count: Int) -> Bool {
   }
 
   false
+}
+
+// Whether some bottles have fewer liquids left between them than there are bottles. Guessing would
+// only find that out by trying every way to share those liquids out.
+fn is_overbooked(grid: Grid, count: Int) -> Bool {
+  claim every labeling: List<Int> {
+    if is_labeling(labeling, count) and grid.allows(labeling) { not result }
+  }
+
+  bottles = List.filled_by(count, bottle => Int(bottle))
+  choices = bottles.map(bottle => liquids_left(grid, bottle))
+  for liquids in choices {
+    confined = bottles.filter(bottle => choices[bottle].all(liquid => liquids.has(liquid)))
+    prove every labeling: List<Int> {
+      if is_labeling(labeling, count) and grid.allows(labeling) { confined.size <= liquids.size }
+    } by {
+      pigeonhole(confined, bottle => labeling.get(bottle) else 0, liquids)
+    }
+
+    if confined.size > liquids.size { return true }
+  }
+
+  false
+}
+
+fn liquids_left(grid: Grid, bottle: Int) -> List<Int> {
+  claim every liquid: Int { result.has(liquid) == grid.open.has(Cell { bottle, liquid }) }
+
+  grid.of_bottle(bottle).map(cell => cell.liquid)
 }
 
 // A cell of the undecided bottle that has the fewest liquids left.
