@@ -3,9 +3,19 @@
 ## Open questions
 - **What is an "available" test?** Here it's a mix of two different liquids whose result the table
   gives. The teacher may mark a pair `untested`. That pair is never pictured, and it might look like
-  anything, so it rules nothing out. What a liquid looks like by itself is never a clue.
+  anything, so it rules nothing out. What a liquid looks like by itself is never a clue. So one
+  untested pair can get a table refused, as 2 of the kitchen example's 15 pairs would. The message
+  doesn't name that pair, and it may put two liquids in one group that could only be confused with a
+  third. The alternative is to tell pupils that no tube is an untested pair.
 - **How small is "a small set"?** Here no tube is spare, but the set isn't always the smallest
   possible. A puzzle that needs no trial and error is preferred to a shorter one that does.
+- **Should the teacher be warned of results that are nearly the same?** Here a puzzle may depend on
+  `"pops"` against `"popping"`, `colorless` against `no change`, or a Latin letter against a Cyrillic
+  one of the same shape. The other way round, `"CO"` and `"Co"` are one result. The alternative is to
+  list the results that a puzzle depends on, for her to check.
+- **How large a puzzle is needed?** Here there's no limit, and the key is always one page. It's hard
+  to read on A4 from about ten liquids, and some tables of 20 take minutes. The alternatives are a
+  limit, or a key of several pages and a search that settles for more tubes.
 
 ## Rules that must always hold
 1. Every tube shows what my table says for the two liquids that are really in those bottles.

@@ -36,9 +36,13 @@ never mixed in the puzzle. A result is `no change`, or any of these together:
 - **Your own words** in double quotes, which are printed but not drawn. If the result could be drawn
   without the quotes, they're ignored, so `pink "fizzes"` is `pink, bubbles`.
 
+Word one result in one way. `"pops"` and `"popping"` count as different results, and so do
+`colorless` and `no change`, so a puzzle may depend on telling them apart.
+
 Four to six liquids suit a page, and take no time. A larger puzzle makes a larger picture, which is
-shrunk to fit the paper. Many liquids with few kinds of result are slow: with only two kinds, 12
-liquids took 3 seconds, 16 took 25, and 20 hadn't finished in two minutes.
+shrunk to fit the paper, so the key for ten liquids prints at about 4 points on A4. Many liquids with
+few kinds of result are slow: with only two kinds, 12 liquids took 3 seconds, 16 took 25, and 20
+hadn't finished in two minutes. Refusing 22 liquids with half their pairs untested took 80 seconds.
 
 ## What's proved, checked and tested
 
@@ -65,6 +69,7 @@ The proofs are about runs that finish. They don't rule out an endless search or 
 **Only tested:**
 - That a puzzle is found for every table without lookalikes, and has no spare tube. These tests
   compare with a solver that tries every labeling, on up to six liquids.
+- That large families of lookalikes, such as 8 acids and 10 bases, are reported promptly.
 - The sheet, which is read back by where things are on the page. Its words alone lead to the one
   answer, each picture is the one for its caption, and its grid and labels are blank.
 - The key, which is read back in the same way, on up to ten liquids. That covers each label, tube and
