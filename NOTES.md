@@ -1,21 +1,7 @@
 # Notes
 
 ## Open questions
-- **What is an "available" test?** Here it's a mix of two different liquids whose result the table
-  gives. The teacher may mark a pair `untested`. That pair is never pictured, and it might look like
-  anything, so it rules nothing out. What a liquid looks like by itself is never a clue. So one
-  untested pair can get a table refused, as 2 of the kitchen example's 15 pairs would. The message
-  doesn't name that pair, and it may put two liquids in one group that could only be confused with a
-  third. The alternative is to tell pupils that no tube is an untested pair.
-- **How small is "a small set"?** Here no tube is spare, but the set isn't always the smallest
-  possible. A puzzle that needs no trial and error is preferred to a shorter one that does.
-- **Should the teacher be warned of results that are nearly the same?** Here a puzzle may depend on
-  `"pops"` against `"popping"`, `colorless` against `no change`, or a Latin letter against a Cyrillic
-  one of the same shape. The other way round, `"CO"` and `"Co"` are one result. The alternative is to
-  list the results that a puzzle depends on, for her to check.
-- **How large a puzzle is needed?** Here there's no limit, and the key is always one page. It's hard
-  to read on A4 from about ten liquids, and some tables of 20 take minutes. The alternatives are a
-  limit, or a key of several pages and a search that settles for more tubes.
+None.
 
 ## Rules that must always hold
 1. Every tube shows what my table says for the two liquids that are really in those bottles.
@@ -25,18 +11,44 @@
 4. The key never crosses out what a bottle really holds, and it ends with one liquid for each bottle.
 5. Every color is named in words, so the sheet works in black and white.
 6. The pupils' sheet doesn't give the answer away.
+7. Read in order, the key's pages show every tube once, and cross out just what one long page would.
+8. After a successful `make`, every key page in the folder belongs to the sheet beside it, and my
+   other files are unharmed.
+9. A refusal names every untested pair that could help to tell my liquids apart.
 
 ## Other rules
-- A spare tube is one that the puzzle could lose and still be solved by the same method.
+- An available test is a mix of two different liquids whose result the table gives. An untested pair
+  is never pictured, and it might look like anything, so it rules nothing out. What a liquid looks
+  like by itself is never a clue.
+- Liquids that could be confused are reported as one group, so two of them may be in it only because
+  each could be confused with a third.
+- Just before its closing advice, a refusal lists each untested pair that has a reported lookalike in
+  it, unless the two make up a whole group. The liquids of a pair, and the pairs, are in the order of
+  the list of liquids. With no such pair, there's no such line.
+- A "small" set of tubes has none to spare, though it isn't always the smallest possible. A spare tube
+  is one that the puzzle could lose and still be solved by the same method. A puzzle that needs no
+  trial and error is preferred to a shorter one that does.
 - `make` says when a table can't be solved without trial and error. An invented table always can.
 - Results are compared by what's seen, so `fizzes, pink` is `pink with bubbles`, and both are printed
   as "pink, bubbles". A word that can't be drawn is refused unless it's in quotes.
 - Names and quoted words are compared without regard to case, spaces, a closing period, the style of
   a dash or an apostrophe, or characters that don't print, such as a soft hyphen. `CO₂` is `CO2`, and
   `℃` is `°C`. Where two results match, one spelling is printed for both.
+- There's no warning about results that are nearly the same, such as `"pops"` and `"popping"`, or a
+  Latin letter and a Cyrillic one of the same shape. `"CO"` and `"Co"` are one result.
 - A liquid's name can't contain a comma or `=`, or begin with `#`. It may contain `+`, but a line
   that could then be about either of two pairs is refused.
 - Every shuffle is equally likely, even the one that leaves the bottles in the table's order.
 - Invented liquids have fantasy names, and there are 3 to 16 of them. A teacher's table may have any
   number from 3 up, and the bottle after Z is AA.
-- `make` replaces `key.svg` and then `puzzle.svg` in its folder, without asking.
+- There's no limit on a table's size. The pupils' sheet is always one page, and a large table may be
+  slow.
+- The key has the shelf of answers on its first page, and then the panels in order, as many to an A4
+  page as fit, with none split. A page is shrunk only as far as the shelf or one of its panels needs,
+  and the room that this gains is used for more panels.
+- Each page of the key has the title, the puzzle's number and the legend. If there are several, each
+  also has words such as "Page 2 of 3".
+- Without asking, `make` replaces the key's pages, removes those left by a longer key, and then
+  replaces `puzzle.svg`. Its last line of output names every page.
+- A leftover page is known by its name alone, which is `key-page-N.svg` with N written as `make` would
+  write it. So `key-page-02.svg`, `key-page-1.svg`, `key-2.svg` and any folder are left alone.
