@@ -125,6 +125,38 @@ test "\"no change\" may be typed with its quotes, as the hint shows it" with sce
   })
 }
 
+test "a comment after the liquids doesn't become part of a name" with scenarios {
+  with_tool(() => {
+    table = """
+      # Monday's lesson
+      liquids: vinegar, soda, dye, water # from the tap
+      vinegar + soda = bubbles
+      vinegar + dye = pink
+      soda + dye = blue
+      otherwise = no change
+      """
+    for command in ["check -", "make - -o out"] {
+      expect run_command(command, input: table) == CommandResult {
+        exit_code: 2,
+        stderr: "bottles: line 2: a comment needs a line of its own\n",
+      }
+    }
+  })
+}
+
+test "a name may have a # in a word, and a note may have one anywhere" with scenarios {
+  with_tool(() => {
+    table = """
+      liquids: vinegar, soda, indicator #2
+      vinegar + soda = bubbles
+      vinegar + indicator #2 = pink "like card # 4"
+      soda + indicator #2 = blue
+      """
+    expect run_command("check -", input: table)
+      == CommandResult { stdout: "All 3 liquids can be told apart.\n" }
+  })
+}
+
 test "make invents the same table that invent prints" with scenarios {
   with_tool(() => {
     table = run_command("invent -n 4 -s 9").stdout
