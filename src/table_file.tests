@@ -164,6 +164,32 @@ test "a line that could be about either of two pairs is refused" {
     == "no change; no change; no change; no change; red; no change"
 }
 
+const spaces: List<Text> = [" ", "  ", "\t", "\u{a0}", " \u{200b}"]
+
+// Remarks that would otherwise be read as part of a name, as more names, or as another mistake.
+const remarks: List<Text> = ["", "from the tap", "cold, not warm", "pH = 7", "a,,a", "see #2"]
+
+test "a comment is refused wherever it's put among the names, however it's typed" (seed: u32) {
+  var rng = random.new(seed)
+  [before, after] = [0, 1].map(_ => spaces[rng.below(spaces.size)]) else panic("there are two")
+  comment = "{before}{["#", "\u{ff03}"][rng.below(2)]}{after}{remarks[rng.below(remarks.size)]}"
+  lines_above = rng.below(3)
+  words: List<Text> = ["liquids:", "soda,", "indicator", "#2,", "C#", "dye"]
+  for at in 1..=words.size {
+    line = "{words[..at].join(" ")}{comment} {words[at..].join(" ")}"
+    expect mistakes_in("{"# Mine\n".repeat(lines_above)}{line}\notherwise = red")
+      == "line {lines_above + 1}: a comment needs a line of its own"
+  }
+
+  start = "{words.join(" ")}\notherwise = red"
+  expect parse(start).liquids == ["soda", "indicator #2", "C# dye"]
+  expect mistakes_in("{start}\nsoda + C# dye{comment.cut('=').0} = blue")
+    == "line 3: a comment needs a line of its own"
+
+  // After a result, it's refused as words that can't be drawn.
+  expect mistakes_in("{start}\nsoda + C# dye = blue{comment}").starts_with("line 3: can't draw ")
+}
+
 test "a damaged file is read or refused, and never crashes" (position: u8, inserted: Text) {
   text = "liquids: a, b, c\na + b = pale red \"note\"\notherwise = untested\n"
   at = Int(position) % text.size
