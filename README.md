@@ -26,6 +26,9 @@ Any other mistake exits with 2.
     cabbage juice + milk = untested
     otherwise = no change
 
+A comment needs a line of its own, so a name in which `#` stands as a word by itself is refused. A
+name such as `indicator #2` is allowed, and so is any `#` in a quoted note.
+
 Give each pair once, in either order, or let `otherwise` cover the rest. A pair that's `untested` is
 never mixed in the puzzle. A result is `no change`, or any of these together:
 

@@ -2,7 +2,7 @@
 import unicode
 import ./looks { Look }
 import ./reactions { Pair, Table }
-import ./wording { key_of, tidy }
+import ./wording { key_of, plainly, tidy }
 
 // Each message is one thing for the teacher to mend.
 pub data Mistakes { messages: List<Text> }
@@ -16,6 +16,7 @@ type Entry = seen(Look) | untested
 type Draft { liquids: List<Text> = [], entries: Map<Pair, Entry> = Map(), otherwise: Entry? = none }
 
 const start_hint = "begin with a line such as \"liquids: vinegar, milk, water\""
+const comment_hint = "a comment needs a line of its own"
 
 pub fn parse(text: Str) -> Table {
   var draft = Draft {}
@@ -62,6 +63,7 @@ fn Draft.read_liquids(edit self, line: Str) {
 
   for typed in names.split(',') {
     name = tidy(typed)
+    if has_comment(name) { fail BadLine { message: comment_hint } }
     if key_of(name).is_empty() { fail BadLine { message: "a liquid's name is blank" } }
     if name.has('=') or key_of(name).starts_with("#") {
       fail BadLine { message: "a liquid's name can't contain = or begin with #" }
@@ -75,6 +77,9 @@ fn Draft.read_liquids(edit self, line: Str) {
     fail BadLine { message: "list several liquids, with commas between" }
   }
 }
+
+// A # that's part of a word, as in "indicator #2", doesn't begin one.
+fn has_comment(names: Str) -> Bool { plainly(names).words().has("#") }
 
 fn parse_entry(description: Str) -> Entry {
   if key_of(description) == "untested" { return :untested }
@@ -95,6 +100,7 @@ fn Draft.pair_named(self, mixed: Str) -> Pair {
   message = match readings {
     [pair] if pair.0 != pair.1 => return pair
     [_] => "a mix needs two different liquids"
+    [] if has_comment(mixed) => comment_hint
     [] => "\"{tidy(mixed)}\" isn't two of the listed liquids with a + between"
     else => "\"{tidy(mixed)}\" could be more than one pair, so rename a liquid that has a +"
   }
