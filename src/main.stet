@@ -12,6 +12,9 @@ import ./sheet
 import ./table_file
 import ./wording
 
+// Output goes only by a call that fails if it's lost.
+claim never uses Console except [io.with_stdout, cli.read]
+
 // Makes logic puzzles in which mixing results identify bottles that have lost their labels.
 type Command =
   | make(Make)                    // save a puzzle as puzzle.svg, and its key as key.svg
