@@ -12,7 +12,7 @@ import ./sheet
 import ./table_file
 import ./wording
 
-// Output goes only by a call that fails if it's lost.
+// Output goes only by a call that fails if it's lost. cli.read is told not to print the help.
 claim never uses Console except [io.with_stdout, cli.read]
 
 // Makes logic puzzles in which mixing results identify bottles that have lost their labels.
@@ -46,6 +46,8 @@ Invent is cli.Cli { liquids as "-n --liquids", seed as "-s --seed" }
 // It's printed on the pages, so it's kept short.
 fn fresh_seed() -> Seed { Random.below(1_000_000) }
 
+fn print(line: Str) { io.with_stdout(add => add("{line}\n")) }
+
 fn read_table(file: cli.FileOrDash) -> Table {
   bytes = io.reader_or_stdin(file.path()).read_all()
   text = bytes.utf8() else fail table_file.Mistakes { messages: ["save the table as UTF-8 text"] }
@@ -54,7 +56,7 @@ fn read_table(file: cli.FileOrDash) -> Table {
 
 fn check_table(table: Table) {
   lookalikes.refuse_any(table)
-  Console.print("All {table.size()} liquids can be told apart.")
+  print("All {table.size()} liquids can be told apart.")
 }
 
 fn make_puzzle(options: Make) {
@@ -74,12 +76,12 @@ fn make_puzzle(options: Make) {
   io.save("{folder}/key.svg", key_page)
   io.save("{folder}/puzzle.svg", sheet_page)
 
-  Console.print("Puzzle {seed} has {puzzle.table.size()} bottles and {puzzle.tubes.size} tubes.")
+  print("Puzzle {seed} has {puzzle.table.size()} bottles and {puzzle.tubes.size} tubes.")
   if selection.method_for(puzzle.table, puzzle.tubes) is :trial {
-    Console.print("This table makes a hard puzzle, which needs some trial and error.")
+    print("This table makes a hard puzzle, which needs some trial and error.")
   }
 
-  Console.print("Saved puzzle.svg and key.svg in {options.out.text()}")
+  print("Saved puzzle.svg and key.svg in {options.out.text()}")
 }
 
 fn print_invented(options: Invent) {
@@ -88,7 +90,13 @@ fn print_invented(options: Invent) {
   io.with_stdout(add => add("# Invented from seed {seed}. This isn't real chemistry.\n{text}"))
 }
 
-fn run(command: Command) {
+fn run() {
+  command = cli.read<Command>("bottles", prints_help: false) catch e {
+    if e.reason is not :help { fail e }
+    for line in e.help { print(line) }
+    return
+  }
+
   match command {
     :make(options) => make_puzzle(options)
     :check(file) => check_table(read_table(file))
@@ -111,9 +119,9 @@ fn report(exit_code: u8, messages: [Text]) -> u8 {
 }
 
 fn main() -> u8 {
-  command = cli.read<Command>("bottles") catch e { return cli.report(e) }
-  run(command) catch e {
+  run() catch e {
     return match e {
+      cli.Error(error) => report(2, ["{error} (see --help)"])
       lookalikes.Found(found) => report(1, describe_lookalikes(found.groups))
       table_file.Mistakes(mistakes) => report(2, mistakes.messages)
       io.Error(error) => report(2, ["{error}"])

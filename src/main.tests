@@ -176,3 +176,13 @@ test "options that make no sense are refused" with scenarios {
     expect read_file("out/key.svg") is none
   })
 }
+
+test "a mistaken command points to the help" with scenarios {
+  with_tool(() => {
+    expect run_command("make")
+      == CommandResult { exit_code: 2, stderr: "bottles: --out is needed (see --help)\n" }
+    help = run_command("make --help")
+    expect help.exit_code == 0 and help.stdout.starts_with("usage: bottles make ")
+    expect help.stdout.lines().any(line => line.starts_with("  -o, --out FOLDER "))
+  })
+}
