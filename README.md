@@ -13,7 +13,7 @@ You get two SVG pages: `puzzle.svg` for the pupils, with the reference table and
 
 Both pages show the puzzle's number. Give that as `--seed`, with the same table, to get them again.
 If no test could tell some liquids apart, the command names them, saves nothing and exits with 1.
-Any other mistake exits with 2.
+It also names any untested pairs that it may help to test. Any other mistake exits with 2.
 
 ## Writing a table
 

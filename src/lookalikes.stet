@@ -5,11 +5,11 @@
 // puts liquid 0 in bottle 0 and so on, makes every test, and looks for other labelings that fit.
 import ./deduction { Cell, Grid }
 import ./labelings { Tube, fits }
-import ./reactions { Table }
+import ./reactions { Pair, Table }
 import ./search
 
-// The names in each of the table's `groups`.
-pub data Found { groups: List<List<Text>> }
+// The names in each of the table's `groups`, and of the pairs that are `worth_testing`.
+pub data Found { groups: List<List<Text>>, worth_testing: List<Text> }
 
 // Some mix-up that no test would reveal puts the other liquid's label on this one.
 pub spec fn can_pass_for(table: Table, liquid: Int, other: Int) -> Bool {
@@ -31,8 +31,21 @@ pub spec fn has_any(table: Table) -> Bool {
 pub fn refuse_any(table: Table) {
   claim fails == has_any(table)
 
-  named = groups(table).map(group => group.map(liquid => table.liquids[liquid]))
-  if not named.is_empty() { fail Found { groups: named } }
+  found = groups(table)
+  if found.is_empty() { return }
+  fail Found {
+    groups: found.map(group => group.map(liquid => table.liquids[liquid])),
+    worth_testing: worth_testing(table, found).map(pair => table.pair_name(pair)),
+  }
+}
+
+// The untested pairs that have a lookalike in them. Two liquids that make up a whole group are left
+// out, since their mix could never say which is which.
+fn worth_testing(table: Table, found: [List<Int>]) -> List<Pair> {
+  reactions.pairs(table.size()).filter(((first, second)) => {
+    table.mix(first, second) is none
+      and found.any(group => (group.has(first) or group.has(second)) and group != [first, second])
+  })
 }
 
 // The sets of liquids that can be taken for one another.

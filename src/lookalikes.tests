@@ -37,6 +37,40 @@ test "the liquids reported are those that trying every labeling can get wrong" {
   })
 }
 
+test "the pairs named are the untested ones with a lookalike, unless they're a whole group" {
+  model.for_each_sample(sample => {
+    table = sample.table()
+    reported = groups(table)
+    alike = reported.flat_map(group => copy group)
+    var expected = List<Text>()
+    for first in 0..sample.count {
+      for second in first + 1..sample.count {
+        if table.mix(first, second) is not none { continue }
+        if reported.any(group => Set.of(group) == Set.of([first, second])) { continue }
+        if alike.has(first) or alike.has(second) { expected.push("L{first} + L{second}") }
+      }
+    }
+
+    refuse_any(table) catch found { expect found.worth_testing == expected }
+  })
+}
+
+test "no result for a pair that isn't named would rule out a single labeling" {
+  model.for_each_sample(sample => {
+    table = sample.table()
+    named = worth_testing(table, groups(table))
+    solutions = model.solutions(table, labelings.every_test(table))
+    for pair in reactions.pairs(sample.count) {
+      if named.has(pair) or table.mix(pair.0, pair.1) is not none { continue }
+      line = "{table.pair_name(pair)} = "
+      for seen in ["red", "foam", "nothing", "blue", "gel"] {
+        tried = table_file.parse(table_file.format(table).replace("{line}untested", "{line}{seen}"))
+        expect model.solutions(tried, labelings.every_test(tried)) == solutions
+      }
+    }
+  })
+}
+
 // Far too many liquids to try every labeling, or even every order within one family.
 test "large families of liquids that react alike are found in good time" {
   size = each(1..=9)

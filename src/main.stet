@@ -104,8 +104,12 @@ fn run() {
   }
 }
 
-fn describe_lookalikes(groups: [List<Text>]) -> List<Text> {
-  var lines = groups.map(names => "no available test can tell {wording.listed(names)} apart")
+fn describe_lookalikes(found: lookalikes.Found) -> List<Text> {
+  var lines = found.groups.map(names => "no available test can tell {wording.listed(names)} apart")
+  if not found.worth_testing.is_empty() {
+    lines.push("it may help to test {found.worth_testing.join(", ")}")
+  }
+
   lines.push("leave some of those out, or add a liquid that reacts differently with them")
   lines
 }
@@ -122,7 +126,7 @@ fn main() -> u8 {
   run() catch e {
     return match e {
       cli.Error(error) => report(2, ["{error} (see --help)"])
-      lookalikes.Found(found) => report(1, describe_lookalikes(found.groups))
+      lookalikes.Found(found) => report(1, describe_lookalikes(found))
       table_file.Mistakes(mistakes) => report(2, mistakes.messages)
       io.Error(error) => report(2, ["{error}"])
     }

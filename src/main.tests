@@ -97,6 +97,53 @@ test "liquids that can't be told apart are reported in place of a puzzle" with s
   })
 }
 
+test "a refusal names the untested pair behind it, just before its advice" with scenarios {
+  with_tool(() => {
+    table = kitchen.replace("soda water = blue", "soda water = untested")
+    report = """
+      bottles: no available test can tell baking soda water and washing soda water apart
+      bottles: it may help to test baking soda water + red cabbage juice
+      bottles: leave some of those out, or add a liquid that reacts differently with them
+
+      """
+    for command in ["check -", "make - -o out"] {
+      expect run_command(command, input: table) == CommandResult { exit_code: 1, stderr: report }
+    }
+  })
+}
+
+test "untested pairs are named in the order of the list of liquids" with scenarios {
+  with_tool(() => {
+    table = """
+      liquids: water, vinegar, soda, brine, dye, milk, soap
+      vinegar + soda = bubbles
+      vinegar + dye = pink
+      vinegar + milk = white clumps
+      soda + dye = blue
+      milk + dye = purple
+      soap + dye = green
+      soap + water = foam
+      soap + brine = foam
+      brine + water = untested
+      soda + milk = untested
+      milk + brine = untested
+      dye + water = untested
+      otherwise = no change
+      """
+    refusal = run_command("make - -s 1 -o out", input: table)
+    expect refusal.exit_code == 1 and refusal.stdout == ""
+    expect refusal.stderr.lines()
+      .has("bottles: it may help to test water + brine, water + dye, brine + milk")
+  })
+}
+
+test "a refusal doesn't suggest mixing two liquids that make up a whole group" with scenarios {
+  with_tool(() => {
+    expect run_command("check -", input: "{twins}\nsalt water + water = untested")
+      == CommandResult { exit_code: 1, stderr: twins_report }
+  })
+}
+
 // Makes a puzzle in which only these two results could tell vinegar from lemon juice.
 fn make_with(one: Str, other: Str) -> CommandResult {
   mixes = "vinegar + soda = {one}\nlemon juice + soda = {other}\notherwise = red"

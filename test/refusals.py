@@ -1,5 +1,6 @@
 #!/usr/bin/env python3
-"""Has the built program check a long shelf of acids and bases, which mustn't take minutes."""
+"""Has the built program refuse large tables, which mustn't take minutes."""
+import itertools
 import os
 import subprocess
 
@@ -15,3 +16,11 @@ assert done.stderr.splitlines()[:-1] == [
     f"bottles: no available test can tell {', '.join(names[:-1])} and {names[-1]} apart"
     for names in (acids, bases)
 ]
+
+# However many untested pairs there are, the line that names them isn't cut short.
+names = [f"solution number {n}" for n in range(30)]
+table = f"liquids: {', '.join(names)}\notherwise = untested"
+done = subprocess.run(command, input=table, text=True, capture_output=True, timeout=30)
+pairs = [f"{first} + {second}" for first, second in itertools.combinations(names, 2)]
+assert done.returncode == 1
+assert done.stderr.splitlines()[1] == f"bottles: it may help to test {', '.join(pairs)}"
