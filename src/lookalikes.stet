@@ -8,7 +8,7 @@ import ./labelings { Tube, fits }
 import ./reactions { Pair, Table }
 import ./search
 
-// The names in each of the table's `groups`, and of the pairs that are `worth_testing`.
+// The names in each of the table's `groups`, and of the untested pairs that may tell them apart.
 pub data Found { groups: List<List<Text>>, worth_testing: List<Text> }
 
 // Some mix-up that no test would reveal puts the other liquid's label on this one.
@@ -28,24 +28,66 @@ pub spec fn has_any(table: Table) -> Bool {
   any liquid in 0..table.size() { is_lookalike(table, liquid) }
 }
 
+// The pair is untested, and some mix-up that passes every test puts another pair's labels on it.
+// Otherwise each such mix-up predicts the very same mix, so no result could give one away.
+pub spec fn could_help(table: Table, pair: Pair) -> Bool {
+  0 <= pair.0 < pair.1 < table.size()
+    and table.mix(pair.0, pair.1) is none
+    and any labeling: List<Int> {
+      labelings.passes_every_test(table, labeling)
+        and (labeling[pair.0], labeling[pair.1]) != pair
+        and (labeling[pair.1], labeling[pair.0]) != pair
+    }
+}
+
 pub fn refuse_any(table: Table) {
   claim fails == has_any(table)
+  claim if fails Found { worth_testing: named, .. } {
+    every pair: Pair {
+      if could_help(table, pair) { named.has(table.pair_name(pair)) }
+    }
+  }
 
   found = groups(table)
   if found.is_empty() { return }
+  prove every pair: Pair {
+    if could_help(table, pair) { is_worth_testing(table, found, pair) }
+  } by {
+    helpful_pairs_are_kept(table, found, pair)
+  }
+
+  pairs = reactions.pairs(table.size()).filter(pair => is_worth_testing(table, found, pair))
   fail Found {
     groups: found.map(group => group.map(liquid => table.liquids[liquid])),
-    worth_testing: worth_testing(table, found).map(pair => table.pair_name(pair)),
+    worth_testing: pairs.map(pair => table.pair_name(pair)),
   }
 }
 
-// The untested pairs that have a lookalike in them. Two liquids that make up a whole group are left
+// The pair is untested and has a lookalike in it. Two liquids that make up a whole group are left
 // out, since their mix could never say which is which.
-fn worth_testing(table: Table, found: [List<Int>]) -> List<Pair> {
-  reactions.pairs(table.size()).filter(((first, second)) => {
-    table.mix(first, second) is none
-      and found.any(group => (group.has(first) or group.has(second)) and group != [first, second])
-  })
+fn is_worth_testing(table: Table, found: [List<Int>], pair: Pair) -> Bool {
+  table.mix(pair.0, pair.1) is none
+    and found.any(group => (group.has(pair.0) or group.has(pair.1)) and group != [pair.0, pair.1])
+}
+
+proof fn helpful_pairs_are_kept(table: Table, found: [List<Int>], pair: Pair) {
+  require every liquid in 0..table.size() {
+    every other in 0..table.size() {
+      if can_pass_for(table, liquid, other) {
+        any group in found { group.has(liquid) and group.has(other) }
+      }
+    }
+  }
+
+  claim if could_help(table, pair) { is_worth_testing(table, found, pair) }
+
+  prove every labeling: List<Int> {
+    if labelings.passes_every_test(table, labeling) and 0 <= pair.0 < pair.1 < table.size() {
+      labeling[pair.0] != labeling[pair.1]
+        and (labeling[pair.0] == pair.0 or can_pass_for(table, pair.0, labeling[pair.0]))
+        and (labeling[pair.1] == pair.1 or can_pass_for(table, pair.1, labeling[pair.1]))
+    }
+  }
 }
 
 // The sets of liquids that can be taken for one another.

@@ -37,6 +37,11 @@ test "the liquids reported are those that trying every labeling can get wrong" {
   })
 }
 
+fn pairs_named(table: Table) -> List<Text> {
+  refuse_any(table) catch found { return found.worth_testing }
+  []
+}
+
 test "the pairs named are the untested ones with a lookalike, unless they're a whole group" {
   model.for_each_sample(sample => {
     table = sample.table()
@@ -51,17 +56,17 @@ test "the pairs named are the untested ones with a lookalike, unless they're a w
       }
     }
 
-    refuse_any(table) catch found { expect found.worth_testing == expected }
+    expect pairs_named(table) == expected
   })
 }
 
 test "no result for a pair that isn't named would rule out a single labeling" {
   model.for_each_sample(sample => {
     table = sample.table()
-    named = worth_testing(table, groups(table))
+    named = pairs_named(table)
     solutions = model.solutions(table, labelings.every_test(table))
     for pair in reactions.pairs(sample.count) {
-      if named.has(pair) or table.mix(pair.0, pair.1) is not none { continue }
+      if named.has(table.pair_name(pair)) or table.mix(pair.0, pair.1) is not none { continue }
       line = "{table.pair_name(pair)} = "
       for seen in ["red", "foam", "nothing", "blue", "gel"] {
         tried = table_file.parse(table_file.format(table).replace("{line}untested", "{line}{seen}"))
