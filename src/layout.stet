@@ -132,6 +132,33 @@ pub fn ruled(rows: [List<Block>], padding: Int, min_width: Int = 0) -> Block {
   column(lines, 0)
 }
 
+// The height that the paper has room for, once it's shrunk just enough to hold this block.
+pub fn room_with(block: Block) -> Int {
+  in_proportion =
+    (block.width + 2 * margin) * (page_height + 2 * margin) / (page_width + 2 * margin)
+  max(max(block.height, page_height), in_proportion - 2 * margin)
+}
+
+// Shares the sections out among pages, as many to a page as fit in a column with the heading. A
+// section is never split, and a page is only shrunk as far as one of its sections would be alone.
+pub fn paginate(heading: Block, sections: [List<Block>], gap: Int) -> List<List<Block>> {
+  var pages = List<List<Block>>(), height = 0, room = 0
+  for section in sections {
+    alone = column([copy heading] + section, gap)
+    height += alone.height - heading.height
+    room = max(room, room_with(alone))
+    if pages.is_empty() or height > room {
+      pages.push([])
+      height = alone.height
+      room = room_with(alone)
+    }
+
+    pages[pages.size - 1].extend(section)
+  }
+
+  pages
+}
+
 // A whole SVG file. It grows past A4 if it has to, and a browser then shrinks it to fit the paper.
 pub fn page(title: Str, content: Block) -> Text {
   width = max(content.width, page_width) + 2 * margin

@@ -27,3 +27,26 @@ test "a page is A4, and grows so that nothing is cut off" {
 test "a name can't inject markup" {
   expect page("t", line("<b> & c", :body)).contains(">&lt;b&gt; &amp; c</text>")
 }
+
+// How many of these blocks go on each page, under a heading that leaves 1,000 pixels.
+fn counts_for(sizes: [(Int, Int)]) -> List<Int> {
+  sections = sizes.map(((width, height)) => List.filled(1, Block { width, height }))
+  paginate(Block { width: 714, height: 43 }, sections, 10).map(blocks => blocks.size)
+}
+
+test "a page is filled to the last pixel, and no further" {
+  expect counts_for([(714, 490), (714, 490), (714, 1)]) == [2, 1]
+  expect counts_for([(714, 490), (714, 491), (714, 1)]) == [1, 2]
+}
+
+test "a tall section gets a page to itself, and doesn't shrink the others" {
+  expect counts_for([(714, 5), (714, 3000), (714, 600), (714, 600)]) == [1, 1, 1, 1]
+  expect counts_for([(714, 3000), (714, 5)]) == [1, 1]
+}
+
+test "a page that's shrunk for a wide section has room for more" {
+  twice_as_wide = 2 * 794 - 80
+  expect room_with(Block { width: twice_as_wide, height: 1 }) == 2 * 1123 - 80
+  expect counts_for([(714, 600), (twice_as_wide, 600), (714, 600), (714, 600), (714, 600)])
+    == [3, 1, 1]
+}
