@@ -1,8 +1,9 @@
 # The Unlabeled Bottles
 
 Makes logic puzzles in which pictured mixing results identify bottles that have lost their labels.
-You get two SVG pages: `puzzle.svg` for the pupils, with the reference table and the test tubes, and
-`key.svg`, which crosses out identities one tube at a time and says why. Print them from a browser.
+You get SVG pages: `puzzle.svg` for the pupils, with the reference table and the test tubes, and
+`key.svg`, which crosses out identities one tube at a time and says why. A long key goes on in
+`key-page-2.svg`, `key-page-3.svg` and so on. Print them from a browser.
 
     stet build && cp tmp/main tmp/bottles
 
@@ -11,7 +12,7 @@ You get two SVG pages: `puzzle.svg` for the pupils, with the reference table and
     tmp/bottles invent --liquids 4 > tmp/table.txt             # print a table to edit
     tmp/bottles check tmp/table.txt                            # can its liquids be told apart?
 
-Both pages show the puzzle's number. Give that as `--seed`, with the same table, to get them again.
+All the pages show the puzzle's number. Give that as `--seed`, with the same table, to get them again.
 If no test could tell some liquids apart, the command names them, saves nothing and exits with 1.
 It also names any untested pairs that it may help to test. Any other mistake exits with 2.
 
@@ -42,10 +43,14 @@ never mixed in the puzzle. A result is `no change`, or any of these together:
 Word one result in one way. `"pops"` and `"popping"` count as different results, and so do
 `colorless` and `no change`, so a puzzle may depend on telling them apart.
 
-Four to six liquids suit a page, and take no time. A larger puzzle makes a larger picture, which is
-shrunk to fit the paper, so the key for ten liquids prints at about 4 points on A4. Many liquids with
-few kinds of result are slow: with only two kinds, 12 liquids took 3 seconds, 16 took 25, and 20
-hadn't finished in two minutes. Refusing 22 liquids with half their pairs untested took 80 seconds.
+Four to six liquids suit a page, and take no time. The pupils' sheet is always one page, so a larger
+one is shrunk to fit the paper. The key takes as many A4 pages as it needs, and one is only shrunk if
+the shelf or a single panel is too large for it. Its text prints at about 9 points for up to ten
+invented liquids, and at 6.5 for 16.
+
+Many liquids with few kinds of result are slow: with only two kinds, 12 liquids took 3 seconds, 16
+took 25, and 20 hadn't finished in two minutes. Refusing 22 liquids with half their pairs untested
+took 80 seconds.
 
 ## What's proved, checked and tested
 

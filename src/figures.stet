@@ -6,10 +6,11 @@ import ./layout { Block, line }
 import ./reactions { Table }
 import ./wording { letter }
 
-// The seed is on both pages, so that a sheet can be matched with its key.
-pub fn masthead(title: Str, seed: Int) -> Block {
+// The seed is on every page, so that a sheet can be matched with its key.
+pub fn masthead(title: Str, seed: Int, page_number: Text? = none) -> Block {
   left = line(title, :title, :start)
-  right = line("Puzzle {seed}", :body)
+  var right = line("Puzzle {seed}", :body)
+  if page_number is some(words) { right = layout.row([right, line(words, :body)], 16) }
   layout.row([left, right], layout.page_width - left.width - right.width, :center)
 }
 

@@ -1,4 +1,4 @@
-// The teacher's page: the answer, and then a panel for each tube.
+// The teacher's pages: the answer, and then a panel for each tube.
 import markup
 import ./deduction { Cell, Grid }
 import ./figures
@@ -8,6 +8,7 @@ import ./puzzles { Puzzle }
 import ./walkthrough { Stage }
 
 const title = "The Unlabeled Bottles: Key"
+const spacing = 10
 
 table Mark        | meaning: Str {
   crossed_now     | "crossed out at this tube"
@@ -16,23 +17,33 @@ table Mark        | meaning: Str {
   open            | "still possible"
 }
 
-pub fn draw(puzzle: Puzzle) -> Text {
+// Returns an SVG file for each page.
+pub fn draw(puzzle: Puzzle) -> List<Text> {
+  heading = column([figures.masthead(title, puzzle.seed), legend()], spacing)
+  pages = layout.paginate(heading, sections(puzzle), spacing)
+  List.filled_by(pages.size, index => {
+    page_number: Text? = if pages.size > 1 { "Page {index + 1} of {pages.size}" } else { none }
+    var blocks: List<Block> = [figures.masthead(title, puzzle.seed, page_number)] + pages[index]
+    blocks.insert(if index == 0 { 2 } else { 1 }, legend())  // It goes below the shelf.
+
+    // The spare room is part of the page, so that a shrunken one still starts at the paper's top.
+    content = column(blocks, spacing)
+    layout.page(title, Block { ..content, height: layout.room_with(content) })
+  })
+}
+
+// The shelf of answers, and then each panel with the line above it.
+fn sections(puzzle: Puzzle) -> List<List<Block>> {
   labels =
     puzzle.answer.map(liquid => paragraph(puzzle.table.liquids[liquid], :label, 100, :center))
-  var blocks: List<Block> = [
-    figures.masthead(title, puzzle.seed),
-    figures.bottle_shelf(labels, page_width),
-    legend(),
-  ]
-
+  var all: List<List<Block>> = [[figures.bottle_shelf(labels, page_width)]]
   var before = Grid(puzzle.table.size())
   for index, stage in walkthrough.stages(puzzle) {
-    blocks.push(divider())
-    blocks.push(panel(puzzle, index, before, stage))
+    all.push([divider(), panel(puzzle, index, before, stage)])
     before = stage.grid
   }
 
-  layout.page(title, column(blocks, 10))
+  all
 }
 
 fn panel(puzzle: Puzzle, index: Int, before: Grid, stage: Stage) -> Block {

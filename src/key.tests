@@ -1,3 +1,4 @@
+import ./invention
 import ./model { letter }
 import ./reading { Area }
 
@@ -10,14 +11,14 @@ fn Area.meanings(self) -> Map<List<Text>, Text> {
   })
 }
 
-fn for_each_key<E>(check_one: fn(Puzzle, Area) fails E) {
-  model.for_each_puzzle(puzzle => check_one(puzzle, reading.read(draw(puzzle))))
+fn for_each_key<E>(check_one: fn(Puzzle, [Area]) fails E) {
+  model.for_each_puzzle(puzzle => check_one(puzzle, draw(puzzle).map(svg => reading.read(svg))))
 }
 
 test "each bottle stands above the name of its liquid" {
-  for_each_key((puzzle, page) => {
-    legend_top = page.frames()[0].top
-    shelf = page.only(element => element.y < legend_top)
+  for_each_key((puzzle, pages) => {
+    legend_top = pages[0].frames()[0].top
+    shelf = pages[0].only(element => element.y < legend_top)
     bottles = shelf.figures(element => element.words.size == 1)
     expect bottles.size == puzzle.answer.size
     for bottle, liquid in puzzle.answer {
@@ -26,9 +27,58 @@ test "each bottle stands above the name of its liquid" {
   })
 }
 
+test "each page has the title, the puzzle's number, any page number, the legend and no more" {
+  var most_pages = 0
+  for_each_key((puzzle, pages) => {
+    most_pages = max(most_pages, pages.size)
+    for index, page in pages {
+      legend_top = page.frames()[0].top
+      above = page.only(element => element.y < legend_top).lines()
+      var heading: List<Text> = ["The Unlabeled Bottles: Key", "Puzzle {puzzle.seed}"]
+      if pages.size > 1 { heading.push("Page {index + 1} of {pages.size}") }
+      expect above[..heading.size] == heading
+      expect above.size == heading.size + if index == 0 { 2 * puzzle.answer.size } else { 0 }
+      expect page.meanings() == pages[0].meanings()
+    }
+  })
+
+  expect most_pages >= 3  // The samples have to keep reaching long keys.
+}
+
+// Where the lowest grid or line of small text ends.
+fn Area.bottom(self) -> Int {
+  text = @elements.filter(element => not element.words.is_empty()).map(element => element.y + 15)
+  (text + @frames().map(frame => frame.bottom)).max() else panic("it isn't blank")
+}
+
+fn size_of(svg: Str) -> (Int, Int) {
+  view = (svg.cut_text("viewBox='").1 else panic("it has a size")).cut('\'').0.words().list()
+  (reading.number(view[2]), reading.number(view[3]))
+}
+
+test "each page is A4, and holds whole panels until the next one wouldn't fit" {
+  count = each(7, 8, 10, 13)
+  files = draw(puzzles.make(invention.invent(count, 3), 3))
+  pages = files.map(svg => reading.read(svg))
+  expect pages.size > 1
+  for index, page in pages {
+    (width, height) = size_of(files[index])
+    expect height == width * 1123 / 794
+    expect page.bottom() <= height - 40
+
+    // It's only wider than the paper to hold a grid, as much text beside it, and a tube.
+    grid_width = page.frames()[4..].map(frame => frame.right - page.frames()[4].left).max() else 0
+    expect width == 794 or width <= 2 * grid_width + 250
+    if pages.get(index + 1) is some(next_page) {
+      next = next_page.panels()[0]
+      expect page.bottom() + 10 + next.bottom() - next.elements[0].y > height - 40
+    }
+  }
+}
+
 test "each panel pictures its own tube" {
-  for_each_key((puzzle, page) => {
-    panels = page.panels()
+  for_each_key((puzzle, pages) => {
+    panels = pages.flat_map(page => page.panels())
     expect panels.size == puzzle.tubes.size
     for index, tube in puzzle.tubes {
       grid_left = panels[index].frames()[0].left
@@ -43,7 +93,7 @@ test "each panel pictures its own tube" {
 }
 
 test "only an identified liquid gets a ring, and what's still possible is left blank" {
-  meanings = reading.read(draw(puzzles.make(model.kitchen(), 1))).meanings()
+  meanings = reading.read(draw(puzzles.make(model.kitchen(), 1))[0]).meanings()
   expect meanings.size == 4
   for shapes, meaning in meanings {
     expect shapes.any(shape => shape.starts_with("circle ")) == (meaning == "identified")
@@ -52,9 +102,9 @@ test "only an identified liquid gets a ring, and what's still possible is left b
 }
 
 test "read by their headings and the legend, the grids cross out each wrong identity once" {
-  for_each_key((puzzle, page) => {
-    meanings = page.meanings()
-    grids = page.panels().map(area => area.identity_grid())
+  for_each_key((puzzle, pages) => {
+    meanings = pages[0].meanings()
+    grids = pages.flat_map(page => page.panels()).map(area => area.identity_grid())
     stages = walkthrough.stages(puzzle)
     expect grids.size == puzzle.tubes.size
     for cell in Grid(puzzle.table.size()).open {

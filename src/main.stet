@@ -59,6 +59,10 @@ fn check_table(table: Table) {
   print("All {table.size()} liquids can be told apart.")
 }
 
+fn key_page_name(number: Int) -> Text {
+  if number == 1 { "key.svg" } else { "key-page-{number}.svg" }
+}
+
 fn make_puzzle(options: Make) {
   seed = options.seed else fresh_seed()
   table = match options.table {
@@ -68,12 +72,13 @@ fn make_puzzle(options: Make) {
 
   puzzle = puzzles.make(table, seed)
   sheet_page = sheet.draw(puzzle.table, puzzle.tubes, seed)
-  key_page = key.draw(puzzle)
+  key_pages = key.draw(puzzle)
 
   // The key goes first, so that a failed save can't leave a new sheet that has no key.
   folder = options.out.path()
   io.make_folders(folder)
-  io.save("{folder}/key.svg", key_page)
+  key_names = List.filled_by(key_pages.size, index => key_page_name(index + 1))
+  for index, name in key_names { io.save("{folder}/{name}", key_pages[index]) }
   io.save("{folder}/puzzle.svg", sheet_page)
 
   print("Puzzle {seed} has {puzzle.table.size()} bottles and {puzzle.tubes.size} tubes.")
@@ -81,7 +86,7 @@ fn make_puzzle(options: Make) {
     print("This table makes a hard puzzle, which needs some trial and error.")
   }
 
-  print("Saved puzzle.svg and key.svg in {options.out.text()}")
+  print("Saved {wording.listed(["puzzle.svg"] + key_names)} in {options.out.text()}")
 }
 
 fn print_invented(options: Invent) {

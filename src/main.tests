@@ -66,9 +66,22 @@ test "puzzle.svg is the pupils' sheet, and key.svg is the key to that sheet" wit
     }
 
     expect saved("out/puzzle.svg") == sheet.draw(puzzle.table, puzzle.tubes, 1)
-    expect saved("out/key.svg") == key.draw(puzzle)
+    expect key.draw(puzzle) == [saved("out/key.svg")]
     expect reading.read(saved("out/puzzle.svg")).lines()[0] == "The Unlabeled Bottles"
     expect reading.read(saved("out/key.svg")).lines()[0] == "The Unlabeled Bottles: Key"
+  })
+}
+
+test "a long key is saved a page to a file, and the last line names them all" with scenarios {
+  with_tool(() => {
+    expect run_command("make -n 8 -s 3 -o out") == CommandResult {
+      stdout: "Puzzle 3 has 8 bottles and 5 tubes.\nSaved puzzle.svg, key.svg and key-page-2.svg in out\n",
+    }
+
+    expect run_command("make -n 10 -s 1 -o out").stdout
+      .ends_with("\nSaved puzzle.svg, key.svg, key-page-2.svg and key-page-3.svg in out\n")
+    expect key.draw(puzzles.make(invent(10, 1), 1))
+      == ["key", "key-page-2", "key-page-3"].map(name => saved("out/{name}.svg"))
   })
 }
 
@@ -77,6 +90,10 @@ test "a sheet isn't saved if its key can't be" with scenarios {
     write_file("out/key.svg/in the way", "")
     expect run_command("make kitchen -o out").exit_code == 2
     expect read_file("out/puzzle.svg") is none
+
+    write_file("long/key-page-2.svg/in the way", "")
+    expect run_command("make -n 8 -s 3 -o long").exit_code == 2
+    expect read_file("long/puzzle.svg") is none
   })
 }
 

@@ -7,11 +7,12 @@ import xml.etree.ElementTree as xml
 
 
 def make(*options, table=""):
-    """Returns the lines of text on the sheet and on the key."""
+    """Returns the lines of text on the sheet, and on the key's pages in turn."""
     command = [os.environ["PROGRAM"], "make", *options, "--seed", "1", "--out", "pages"]
-    subprocess.run(command, input=table.encode(), check=True, timeout=50)
-    pages = [xml.parse(f"pages/{name}.svg") for name in ("puzzle", "key")]
-    return [[line.text for line in page.iter("{http://www.w3.org/2000/svg}text")] for page in pages]
+    done = subprocess.run(command, input=table.encode(), stdout=subprocess.PIPE, check=True, timeout=50)
+    pages = [xml.parse(f"pages/{name}") for name in re.findall(r"\S+\.svg", done.stdout.decode())]
+    sheet, *key = [[line.text for line in page.iter("{http://www.w3.org/2000/svg}text")] for page in pages]
+    return sheet, sum(key, [])
 
 
 def chain(names):
@@ -35,7 +36,7 @@ names = [f"liquid{n}" for n in range(28)]
 sheet, key = make("-", table=chain(names))
 for lines in sheet, key:
     assert "AB" in lines and "liquid27" in lines
-holds = dict(zip(key[2:58:2], key[3:58:2]))
+holds = dict(zip(key[3:59:2], key[4:59:2]))
 assert sorted(holds.values()) == sorted(names)
 assert set(re.findall(r"\b([A-Z]+) is (liquid\d+)", " ".join(key))) == set(holds.items())
 tubes = re.findall(r'Tube \d+ (\w+) \+ (\w+) (no change|red, "\d+")', " ".join(sheet))
