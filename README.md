@@ -3,7 +3,8 @@
 Makes logic puzzles in which pictured mixing results identify bottles that have lost their labels.
 You get SVG pages: `puzzle.svg` for the pupils, with the reference table and the test tubes, and
 `key.svg`, which crosses out identities one tube at a time and says why. A long key goes on in
-`key-page-2.svg`, `key-page-3.svg` and so on. Print them from a browser.
+`key-page-2.svg`, `key-page-3.svg` and so on, and `make` removes any such pages that a longer key left
+in the folder. Print them from a browser.
 
     stet build && cp tmp/main tmp/bottles
 

@@ -63,6 +63,26 @@ fn key_page_name(number: Int) -> Text {
   if number == 1 { "key.svg" } else { "key-page-{number}.svg" }
 }
 
+// Only a name that a longer key would have been given counts, so key-page-03.svg doesn't.
+fn is_leftover(name: Str, page_count: Int) -> Bool {
+  name.trim_prefix("key-page-").trim_suffix(".svg").to_int() is some(number)
+    and number > page_count
+    and name == key_page_name(number)
+}
+
+// The sheet goes last, so that a failure can't leave a new sheet beside the wrong key.
+fn save_pages(folder: Path, sheet_page: Str, key_pages: [Text]) {
+  io.make_folders(folder)
+  for index, page in key_pages { io.save("{folder}/{key_page_name(index + 1)}", page) }
+  for entry in io.list(folder) {
+    if is_leftover(entry.name, key_pages.size) and entry.stat.kind is not :folder {
+      io.remove("{folder}/{entry.name}")
+    }
+  }
+
+  io.save("{folder}/puzzle.svg", sheet_page)
+}
+
 fn make_puzzle(options: Make) {
   seed = options.seed else fresh_seed()
   table = match options.table {
@@ -74,18 +94,14 @@ fn make_puzzle(options: Make) {
   sheet_page = sheet.draw(puzzle.table, puzzle.tubes, seed)
   key_pages = key.draw(puzzle)
 
-  // The key goes first, so that a failed save can't leave a new sheet that has no key.
-  folder = options.out.path()
-  io.make_folders(folder)
-  key_names = List.filled_by(key_pages.size, index => key_page_name(index + 1))
-  for index, name in key_names { io.save("{folder}/{name}", key_pages[index]) }
-  io.save("{folder}/puzzle.svg", sheet_page)
+  save_pages(options.out.path(), sheet_page, key_pages)
 
   print("Puzzle {seed} has {puzzle.table.size()} bottles and {puzzle.tubes.size} tubes.")
   if selection.method_for(puzzle.table, puzzle.tubes) is :trial {
     print("This table makes a hard puzzle, which needs some trial and error.")
   }
 
+  key_names = List.filled_by(key_pages.size, index => key_page_name(index + 1))
   print("Saved {wording.listed(["puzzle.svg"] + key_names)} in {options.out.text()}")
 }
 

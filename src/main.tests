@@ -85,6 +85,30 @@ test "a long key is saved a page to a file, and the last line names them all" wi
   })
 }
 
+test "a shorter key removes the pages of a longer one, and no other file" with scenarios {
+  with_tool(() => {
+    mine = [
+      "key-2.svg", "key-page-2-old.svg", "key-page-02.svg", "key-page-+2.svg", "key-page-1.svg",
+      "key-page-0.svg", "key-page--2.svg", "key-page-.svg", "key-page-2.svg.bak", "key-page-2",
+      "my-key-page-2.svg", "2.svg", "key-page-5.svg/notes", "old/key-page-2.svg",
+    ]
+    for name in mine { write_file("out/{name}", name) }
+    write_file("out/key-page-12.svg", "")  // The pages before it have been thrown away.
+
+    expect run_command("make -n 10 -s 1 -o out").exit_code == 0
+    expect run_command("make -n 8 -s 3 -o out").exit_code == 0
+    expect saved("out/key-page-2.svg").contains(">Puzzle 3<")
+    expect read_file("out/key-page-3.svg") is none and read_file("out/key-page-12.svg") is none
+
+    expect run_command("make -n 6 -s 3 -o out") == CommandResult {
+      stdout: "Puzzle 3 has 6 bottles and 4 tubes.\nSaved puzzle.svg and key.svg in out\n",
+    }
+
+    expect read_file("out/key-page-2.svg") is none
+    for name in mine { expect saved("out/{name}") == name }
+  })
+}
+
 test "a sheet isn't saved if its key can't be" with scenarios {
   with_tool(() => {
     write_file("out/key.svg/in the way", "")
