@@ -52,3 +52,4 @@ None.
   replaces `puzzle.svg`. Its last line of output names every page.
 - A leftover page is known by its name alone, which is `key-page-N.svg` with N written as `make` would
   write it. So `key-page-02.svg`, `key-page-1.svg`, `key-2.svg` and any folder are left alone.
+- Two runs of `make` take turns in one folder, unless its disk has no locks.

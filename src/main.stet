@@ -73,6 +73,9 @@ fn is_leftover(name: Str, page_count: Int) -> Bool {
 // The sheet goes last, so that a failure can't leave a new sheet beside the wrong key.
 fn save_pages(folder: Path, sheet_page: Str, key_pages: [Text]) {
   io.make_folders(folder)
+
+  // Two runs at once would mix their pages, so they take turns if the disk has locks.
+  _lock: io.Lock? = io.lock("{folder}/") catch io.Error { reason: :unsupported, .. } { none }
   for index, page in key_pages { io.save("{folder}/{key_page_name(index + 1)}", page) }
   for entry in io.list(folder) {
     if is_leftover(entry.name, key_pages.size) and entry.stat.kind is not :folder {

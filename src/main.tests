@@ -121,6 +121,36 @@ test "a sheet isn't saved if its key can't be" with scenarios {
   })
 }
 
+test "whatever fails, a new sheet is only ever beside its own whole key" with scenarios {
+  puzzle = puzzles.make(invent(8, 3), 3)
+  sheet_page = sheet.draw(puzzle.table, puzzle.tubes, 3)
+  key_pages = key.draw(puzzle)
+  names = ["key.svg", "key-page-2.svg", "key-page-3.svg", "key-page-4.svg"]
+  with_tool(() => {
+    for name in names { write_file("out/{name}", "old") }
+    write_file("out/puzzle.svg", "old")
+    write_file("out/key-2.svg", "mine")
+
+    outcome = simulate(() => run_command("make -n 8 -s 3 -o out"))
+    expect saved("out/key-2.svg") == "mine"
+    if outcome.exit_code == 0 or saved("out/puzzle.svg") != "old" {
+      expect saved("out/puzzle.svg") == sheet_page
+      expect names.filter_map(name => read_file("out/{name}")) == key_pages
+    }
+  })
+}
+
+test "two makes in one folder don't mix their pages" with scenarios {
+  with_tool(() => scenarios.check_concurrent("make -n 8 -s 3 -o out", "make -n 3 -s 1 -o out"))
+}
+
+test "make works on a disk that has no locks" with scenarios {
+  with_tool(() => {
+    scenarios.main_host().edit_disk(disk => { disk.has_flock = false })
+    expect run_command("make -n 3 -o out").exit_code == 0
+  })
+}
+
 test "make warns of a puzzle that needs trial and error" with scenarios {
   with_tool(() => {
     mixes = ["a + b", "b + c", "c + d", "d + e", "b + f", "c + f"].map(mix => "{mix} = red\n")
