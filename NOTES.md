@@ -53,3 +53,5 @@ None.
 - A leftover page is known by its name alone, which is `key-page-N.svg` with N written as `make` would
   write it. So `key-page-02.svg`, `key-page-1.svg`, `key-2.svg` and any folder are left alone.
 - Two runs of `make` take turns in one folder, unless its disk has no locks.
+- `make` won't save a page through a link, since that would overwrite another file. Where a leftover
+  page is a link, just the link is removed.

@@ -70,20 +70,23 @@ fn is_leftover(name: Str, page_count: Int) -> Bool {
     and name == key_page_name(number)
 }
 
+// A name that's filled in like this is refused if it's a link, which would lead to some other file.
+fn save_page(folder: Path, name: Str, page: Str) { io.save("{folder}/{name}", page) }
+
 // The sheet goes last, so that a failure can't leave a new sheet beside the wrong key.
 fn save_pages(folder: Path, sheet_page: Str, key_pages: [Text]) {
   io.make_folders(folder)
 
   // Two runs at once would mix their pages, so they take turns if the disk has locks.
   _lock: io.Lock? = io.lock("{folder}/") catch io.Error { reason: :unsupported, .. } { none }
-  for index, page in key_pages { io.save("{folder}/{key_page_name(index + 1)}", page) }
+  for index, page in key_pages { save_page(folder, key_page_name(index + 1), page) }
   for entry in io.list(folder) {
     if is_leftover(entry.name, key_pages.size) and entry.stat.kind is not :folder {
       io.remove("{folder}/{entry.name}")
     }
   }
 
-  io.save("{folder}/puzzle.svg", sheet_page)
+  save_page(folder, "puzzle.svg", sheet_page)
 }
 
 fn make_puzzle(options: Make) {

@@ -1,4 +1,5 @@
 // These run the real main on a simulated machine.
+import file_details
 import server/scenarios { CommandResult, read_file, run_command, write_file }
 import ./reading
 
@@ -106,6 +107,21 @@ test "a shorter key removes the pages of a longer one, and no other file" with s
 
     expect read_file("out/key-page-2.svg") is none
     for name in mine { expect saved("out/{name}") == name }
+  })
+}
+
+test "a link with a page's name doesn't get another file overwritten or removed" with scenarios {
+  (name, exit_code) =
+    each(("puzzle.svg", 2), ("key.svg", 2), ("key-page-2.svg", 2), ("key-page-3.svg", 0))
+  with_tool(() => {
+    write_file("out/notes", "mine")
+    scenarios.main_host().run_function(() => {
+      file_details.make_symlink("notes", "out/{name}") catch _ { panic("the link is made") }
+    })
+
+    expect run_command("make -n 8 -s 3 -o out").exit_code == exit_code
+    expect saved("out/notes") == "mine"
+    expect read_file("out/key-page-3.svg") is none
   })
 }
 
