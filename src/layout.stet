@@ -142,8 +142,13 @@ pub fn room_with(block: Block) -> Int {
 // Shares the sections out among pages, as many to a page as fit in a column with the heading. A
 // section is never split, and a page is only shrunk as far as one of its sections would be alone.
 pub fn paginate(heading: Block, sections: [List<Block>], gap: Int) -> List<List<Block>> {
+  // Read in order, the pages have every block once.
+  claim identical(result.flat_map(page => page), sections.flat_map(section => section))
+
   var pages = List<List<Block>>(), height = 0, room = 0
-  for section in sections {
+  for at, section in sections {
+    invariant identical(pages.flat_map(page => page), sections[..at].flat_map(done => done))
+
     alone = column([copy heading] + section, gap)
     height += alone.height - heading.height
     room = max(room, room_with(alone))
