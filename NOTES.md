@@ -1,7 +1,10 @@
 # Notes
 
 ## Open questions
-None.
+- **Is any file named like `key-page-3.svg` a page of a key?** Here it is, whatever is in it, so
+  `make` replaces or removes it. The alternative is to read it first, and keep one that isn't a key.
+- **Should a key that's shrunk onto a single page say "Page 1 of 1"?** Here it doesn't. It takes a very
+  long name or note to make one.
 
 ## Rules that must always hold
 1. Every tube shows what my table says for the two liquids that are really in those bottles.

@@ -15,7 +15,8 @@ in the folder. Print them from a browser.
 
 All the pages show the puzzle's number. Give that as `--seed`, with the same table, to get them again.
 If no test could tell some liquids apart, the command names them, saves nothing and exits with 1.
-It also names any untested pairs that it may help to test. Any other mistake exits with 2.
+It also names any untested pairs that it may help to test. Any other mistake exits with 2, and so
+does output that can't be written.
 
 ## Writing a table
 
@@ -68,10 +69,14 @@ the check ensures this, and that no puzzle can skip it.
   test. Two liquids that could be confused are in one group, and no group has a liquid that couldn't
   be confused. That unrelated groups are kept apart, that `check` runs this search, and printing the
   names are only tested.
+- The refusal's list of pairs to test has every untested pair whose result could rule out such a
+  labeling. That it has no more than NOTES.md says, its order and printing it are only tested.
 - The key's reasoning never crosses out what a bottle really holds, or anything that the tubes so far
   allow, and it ends with just that one liquid for each bottle. Each of its reasons is true of the
   real bottles, so each list of mixes includes the real one. These proofs stop before
   anything is put into words, counted or drawn.
+- Sharing the key's shelf and panels out among pages loses none, repeats none and keeps their order.
+  Drawing and saving those pages is only tested.
 
 The proofs are about runs that finish. They don't rule out an endless search or a crash.
 
@@ -84,8 +89,13 @@ The proofs are about runs that finish. They don't rule out an endless search or 
 - The key, which is read back in the same way, on up to ten liquids. That covers each label, tube and
   mark, and that each sentence follows from the tubes so far. One key of 28 bottles has its labels
   checked against its sheet.
+- That each page of the key has its heading and legend, holds as many whole panels as fit, and is
+  shrunk no more than it has to be.
 - That every color is named, and is painted in that hue. The effects are compared with
   src/golden/effects.svg, which was checked by eye.
 - Inventing tables, the messages and exit codes, and which page goes in which file.
+- That leftover pages are removed and other files are left alone, that a failing disk can't leave a
+  new sheet beside the wrong key, and that two runs at once don't mix their pages. A `make` that
+  fails may leave the old sheet beside pages of the new key, so check their numbers or run it again.
 
 Nothing checks that text fits its box in the reader's font, since its width is an estimate.
