@@ -44,7 +44,9 @@ pub fn refuse_any(table: Table) {
   claim fails == has_any(table)
   claim if fails Found { worth_testing: named, .. } {
     every pair: Pair {
-      if could_help(table, pair) { named.has(table.pair_name(pair)) }
+      if could_help(table, pair) {
+        named.has("{table.liquids[pair.0]} + {table.liquids[pair.1]}")
+      }
     }
   }
 
