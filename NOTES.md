@@ -1,10 +1,7 @@
 # Notes
 
 ## Open questions
-- **Is any file named like `key-page-3.svg` a page of a key?** Here it is, whatever is in it, so
-  `make` replaces or removes it. The alternative is to read it first, and keep one that isn't a key.
-- **Should a key that's shrunk onto a single page say "Page 1 of 1"?** Here it doesn't. It takes a very
-  long name or note to make one.
+None.
 
 ## Rules that must always hold
 1. Every tube shows what my table says for the two liquids that are really in those bottles.
@@ -18,6 +15,11 @@
 8. After a successful `make`, every key page in the folder belongs to the sheet beside it, and my
    other files are unharmed.
 9. A refusal names every untested pair that could help to tell my liquids apart.
+10. No answer appears twice in a class's set until every possible answer has appeared, and neighboring
+    sheets never have the same answer.
+11. A sheet shares a bottle's liquid with the previous sheet only if no unused answer could avoid that.
+12. Each sheet of a set has one row in the marking list and one key, and both give the only labeling
+    that fits its tubes.
 
 ## Other rules
 - An available test is a mix of two different liquids whose result the table gives. An untested pair
@@ -50,11 +52,23 @@
   page as fit, with none split. A page is shrunk only as far as the shelf or one of its panels needs,
   and the room that this gains is used for more panels.
 - Each page of the key has the title, the puzzle's number and the legend. If there are several, each
-  also has words such as "Page 2 of 3".
+  also has words such as "Page 2 of 3". A single page has none, even if it's shrunk.
 - Without asking, `make` replaces the key's pages, removes those left by a longer key, and then
   replaces `puzzle.svg`. Its last line of output names every page.
 - A leftover page is known by its name alone, which is `key-page-N.svg` with N written as `make` would
-  write it. So `key-page-02.svg`, `key-page-1.svg`, `key-2.svg` and any folder are left alone.
-- Two runs of `make` take turns in one folder, unless its disk has no locks.
-- `make` won't save a page through a link, since that would overwrite another file. Where a leftover
-  page is a link, just the link is removed.
+  write it. So `key-page-02.svg`, `key-page-1.svg`, `key-2.svg` and any folder are left alone, and any
+  file called `key-page-3.svg` is replaced or removed, whatever is in it.
+- Runs of `make` and `class` take turns in one folder, unless its disk has no locks.
+- Nothing is saved through a link, since that would overwrite another file. Where a leftover page is
+  a link, just the link is removed.
+- A set has 2 to 100 sheets and one table. An invented table is the one for the first sheet's number.
+- A set starts at the seed. Each later sheet is the next puzzle, counting up and going on at 0 after
+  the largest seed, whose answer is unused and differs in every bottle from the previous sheet's. If no
+  unused answer differs so, any unused one will do for that sheet. Once all are used, all are unused.
+- Without asking, `class` replaces `keys.html`, `answers.html` and then `sheets.html`, and touches no
+  other file. A refused table or command saves nothing.
+- Each of those is self-contained, and prints on A4 with no blank page and nothing cut off. The sheets
+  and the keys' pages are as `make` draws them, one to a page. `sheets.html` holds no answer, even unseen.
+- Each page of the marking list has the column headings, and whole rows. With the kitchen table, its
+  text prints at 9 points or more. A list that's too wide is shrunk to fit.
+- `class` says once that answers are repeated, if any is, and once that the puzzles are hard, if any is.
