@@ -55,7 +55,7 @@ pub fn for_each_puzzle<E>(check_one: fn(Puzzle) fails E) {
   }
 }
 
-fn orders(count: Int) -> List<List<Int>> {
+pub fn orders(count: Int) -> List<List<Int>> {
   if count == 0 { return [[]] }
   var all = List<List<Int>>()
   for shorter in orders(count - 1) {

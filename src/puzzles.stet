@@ -27,8 +27,8 @@ pub fn make(table: Table, seed: Seed) -> Puzzle {
   claim if succeeds { identical(result.table, table) and result.seed == seed }
 
   lookalikes.refuse_any(table)
-  var rng = random.new(seed), answer = List.filled_by(table.size(), liquid => Int(liquid))
-  rng.shuffle(edit answer)
+  var rng = random.new(seed)
+  answer = shuffled(table.size(), edit rng)
   tubes = selection.choose(table, answer, edit rng)
 
   available = labelings.all_tubes(table, answer)
@@ -37,4 +37,16 @@ pub fn make(table: Table, seed: Seed) -> Puzzle {
     and search.has_no_rival(table, tubes, answer)
   if not is_sound { panic("the chosen tubes identify every bottle") }
   Puzzle { seed, table, answer, tubes }
+}
+
+// The answer to the puzzle with this number, without the work of choosing its tubes.
+pub fn answer_for(liquid_count: Int, seed: Seed) -> List<Int> {
+  var rng = random.new(seed)
+  shuffled(liquid_count, edit rng)
+}
+
+fn shuffled(liquid_count: Int, edit rng: random.Rng) -> List<Int> {
+  var liquids = List.filled_by(liquid_count, liquid => Int(liquid))
+  rng.shuffle(edit liquids)
+  liquids
 }
