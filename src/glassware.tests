@@ -82,7 +82,7 @@ test "an effect is drawn in grays, since its caption names no color" {
 
 fn effects_page() -> Text {
   tubes = Effect.all.map(effect => large_tube(Look { effects: [effect] }))
-  layout.page("Effects", layout.shelves(tubes, layout.page_width, 30))
+  layout.page("Effects", layout.shelves(tubes, layout.page_width, 30)).xml()
 }
 
 // Only an eye can say that foam looks like foam. If you redraw an effect, save `effects_page()` as

@@ -17,8 +17,8 @@ table Mark        | meaning: Str {
   open            | "still possible"
 }
 
-// Returns an SVG file for each page.
-pub fn draw(puzzle: Puzzle) -> List<Text> {
+// Returns the SVG for each page.
+pub fn draw(puzzle: Puzzle) -> List<Html> {
   heading = column([figures.masthead(title, puzzle.seed), legend()], spacing)
   pages = layout.paginate(heading, sections(puzzle), spacing)
   List.filled_by(pages.size, index => {

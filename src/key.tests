@@ -12,7 +12,9 @@ fn Area.meanings(self) -> Map<List<Text>, Text> {
 }
 
 fn for_each_key<E>(check_one: fn(Puzzle, [Area]) fails E) {
-  model.for_each_puzzle(puzzle => check_one(puzzle, draw(puzzle).map(svg => reading.read(svg))))
+  model.for_each_puzzle(
+    puzzle => check_one(puzzle, draw(puzzle).map(svg => reading.read(svg.xml())))
+  )
 }
 
 test "each bottle stands above the name of its liquid" {
@@ -58,7 +60,7 @@ fn size_of(svg: Str) -> (Int, Int) {
 
 test "each page is A4, and holds whole panels until the next one wouldn't fit" {
   count = each(7, 8, 10, 13)
-  files = draw(puzzles.make(invention.invent(count, 3), 3))
+  files = draw(puzzles.make(invention.invent(count, 3), 3)).map(page => page.xml())
   pages = files.map(svg => reading.read(svg))
   expect pages.size > 1
   for index, page in pages {
@@ -93,7 +95,7 @@ test "each panel pictures its own tube" {
 }
 
 test "only an identified liquid gets a ring, and what's still possible is left blank" {
-  meanings = reading.read(draw(puzzles.make(model.kitchen(), 1))[0]).meanings()
+  meanings = reading.read(draw(puzzles.make(model.kitchen(), 1))[0].xml()).meanings()
   expect meanings.size == 4
   for shapes, meaning in meanings {
     expect shapes.any(shape => shape.starts_with("circle ")) == (meaning == "identified")

@@ -164,11 +164,11 @@ pub fn paginate(heading: Block, sections: [List<Block>], gap: Int) -> List<List<
   pages
 }
 
-// A whole SVG file. It grows past A4 if it has to, and a browser then shrinks it to fit the paper.
-pub fn page(title: Str, content: Block) -> Text {
+// A whole SVG page. It grows past A4 if it has to, and a browser then shrinks it to fit the paper.
+pub fn page(title: Str, content: Block) -> Html {
   width = max(content.width, page_width) + 2 * margin
   height = max(content.height, page_height) + 2 * margin
-  file: Html = """
+  """
     <svg xmlns='http://www.w3.org/2000/svg' width='{width}' height='{height}' viewBox='0 0 {width} {height}' font-family='Helvetica, Arial, sans-serif' fill='#222'>
     <title>{title}</title>
     {print_style}
@@ -176,5 +176,4 @@ pub fn page(title: Str, content: Block) -> Text {
     {content.at(margin, margin)}</svg>
 
     """
-  file.xml()
 }

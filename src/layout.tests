@@ -19,13 +19,14 @@ test "text wraps at spaces, and a long word is kept whole" {
 }
 
 test "a page is A4, and grows so that nothing is cut off" {
-  expect page("t", Block { width: 10, height: 10 }).contains("viewBox='0 0 794 1123'")
+  expect page("t", Block { width: 10, height: 10 }).xml().contains("viewBox='0 0 794 1123'")
   expect page("t", Block { width: 1000, height: 2000 })
+    .xml()
     .contains("width='1080' height='2080' viewBox='0 0 1080 2080'")
 }
 
 test "a name can't inject markup" {
-  expect page("t", line("<b> & c", :body)).contains(">&lt;b&gt; &amp; c</text>")
+  expect page("t", line("<b> & c", :body)).xml().contains(">&lt;b&gt; &amp; c</text>")
 }
 
 // How many of these blocks go on each page, under a heading that leaves 1,000 pixels.

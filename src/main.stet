@@ -97,8 +97,8 @@ fn make_puzzle(options: Make) {
   }
 
   puzzle = puzzles.make(table, seed)
-  sheet_page = sheet.draw(puzzle.table, puzzle.tubes, seed)
-  key_pages = key.draw(puzzle)
+  sheet_page = sheet.draw(puzzle.table, puzzle.tubes, seed).xml()
+  key_pages = key.draw(puzzle).map(page => page.xml())
 
   save_pages(options.out.path(), sheet_page, key_pages)
 

@@ -66,8 +66,8 @@ test "puzzle.svg is the pupils' sheet, and key.svg is the key to that sheet" wit
       stdout: "Puzzle 1 has 6 bottles and 4 tubes.\nSaved puzzle.svg and key.svg in out\n",
     }
 
-    expect saved("out/puzzle.svg") == sheet.draw(puzzle.table, puzzle.tubes, 1)
-    expect key.draw(puzzle) == [saved("out/key.svg")]
+    expect saved("out/puzzle.svg") == sheet.draw(puzzle.table, puzzle.tubes, 1).xml()
+    expect key.draw(puzzle).map(page => page.xml()) == [saved("out/key.svg")]
     expect reading.read(saved("out/puzzle.svg")).lines()[0] == "The Unlabeled Bottles"
     expect reading.read(saved("out/key.svg")).lines()[0] == "The Unlabeled Bottles: Key"
   })
@@ -81,7 +81,7 @@ test "a long key is saved a page to a file, and the last line names them all" wi
 
     expect run_command("make -n 10 -s 1 -o out").stdout
       .ends_with("\nSaved puzzle.svg, key.svg, key-page-2.svg and key-page-3.svg in out\n")
-    expect key.draw(puzzles.make(invent(10, 1), 1))
+    expect key.draw(puzzles.make(invent(10, 1), 1)).map(page => page.xml())
       == ["key", "key-page-2", "key-page-3"].map(name => saved("out/{name}.svg"))
   })
 }
@@ -139,8 +139,8 @@ test "a sheet isn't saved if its key can't be" with scenarios {
 
 test "whatever fails, a new sheet is only ever beside its own whole key" with scenarios {
   puzzle = puzzles.make(invent(8, 3), 3)
-  sheet_page = sheet.draw(puzzle.table, puzzle.tubes, 3)
-  key_pages = key.draw(puzzle)
+  sheet_page = sheet.draw(puzzle.table, puzzle.tubes, 3).xml()
+  key_pages = key.draw(puzzle).map(page => page.xml())
   names = ["key.svg", "key-page-2.svg", "key-page-3.svg", "key-page-4.svg"]
   with_tool(() => {
     for name in names { write_file("out/{name}", "old") }

@@ -151,7 +151,7 @@ test "each sentence on the drawn key follows from the tubes so far, and they end
   model.for_each_puzzle(puzzle => {
     var skeptic = Skeptic { open: Grid(puzzle.table.size()).open }
     stages = walkthrough.stages(puzzle)
-    for index, panel in key.draw(puzzle).flat_map(svg => reading.read(svg).panels()) {
+    for index, panel in key.draw(puzzle).flat_map(svg => reading.read(svg.xml()).panels()) {
       grid_right = panel.frames().map(frame => frame.right).max() else panic("there's a grid")
       words = panel.only(element => element.x > grid_right).words()
       for sentence in words.trim_suffix(".").split_text(". ") {

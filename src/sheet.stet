@@ -1,4 +1,5 @@
 // The pupils' page.
+import markup
 import ./figures
 import ./glassware
 import ./labelings { Tube }
@@ -8,7 +9,7 @@ import ./reactions { Table }
 const title = "The Unlabeled Bottles"
 
 // This takes the parts of a puzzle other than its answer, so that it can't give that away.
-pub fn draw(table: Table, tubes: [Tube], seed: Int) -> Text {
+pub fn draw(table: Table, tubes: [Tube], seed: Int) -> Html {
   story = "The labels have fallen off {table.size()} bottles. Each holds a different liquid from the table. Which is which?"
   sections = [
     column([figures.masthead(title, seed), paragraph(story, :body, page_width)], 4),

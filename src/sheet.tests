@@ -42,7 +42,7 @@ fn tubes_on(page: Area, table: Table) -> List<Tube> {
 fn for_each_sheet<E>(check_one: fn(puzzles.Puzzle, Area) fails E) {
   model.for_each_sample(sample => {
     puzzle = puzzles.make(sample.table(), sample.seed) catch _ { return }
-    check_one(puzzle, reading.read(draw(puzzle.table, puzzle.tubes, puzzle.seed)))
+    check_one(puzzle, reading.read(draw(puzzle.table, puzzle.tubes, puzzle.seed).xml()))
   })
 }
 
@@ -92,7 +92,7 @@ test "the grid and the labels are blank, and the bottles differ only by their le
 test "the shuffle changes nothing on the sheet but its tubes" {
   [one, other] = [0, each(1..20)].map(seed => {
     puzzle = puzzles.make(model.kitchen(), seed)
-    page = reading.read(draw(puzzle.table, puzzle.tubes, 0))
+    page = reading.read(draw(puzzle.table, puzzle.tubes, 0).xml())
     rack = page.sections()[1]
     page.only(element => not rack.elements.has(element))
   }) else panic("there are two")
