@@ -2,10 +2,12 @@
 import cli
 import io
 import system
+import ./booklet
+import ./class_set { SheetCount }
 import ./invention { LiquidCount, invent }
 import ./key
 import ./lookalikes
-import ./puzzles { Seed }
+import ./puzzles { Puzzle, Seed }
 import ./reactions { Table }
 import ./selection
 import ./sheet
@@ -17,14 +19,23 @@ claim never uses Console except [io.with_stdout, cli.read]
 
 // Makes logic puzzles in which mixing results identify bottles that have lost their labels.
 type Command =
-  | make(Make)                    // save a puzzle as puzzle.svg, and its key as key.svg
+  | make(Make)  // save a puzzle as puzzle.svg, and its key as key.svg
+  | class(Class)  // save a set of puzzles for a whole class, with their answers and keys
   | check(table: cli.FileOrDash)  // say whether a table's liquids can all be told apart
-  | invent(Invent)                // print a made-up table, to use or to edit
+  | invent(Invent)  // print a made-up table, to use or to edit
 
 data Make {
   table: cli.FileOrDash?,  // your reaction table, or leave it out to have one invented
   liquids: LiquidCount?,   // how many liquids to invent (default: 5)
   seed: Seed?,             // a puzzle's number, to make that puzzle again
+  out: cli.File,           // the folder to save in
+} where table is none or liquids is none, "give a TABLE or --liquids, but not both"
+
+data Class {
+  table: cli.FileOrDash?,  // your reaction table, or leave it out to have one invented
+  sheets: SheetCount,      // how many sheets to make
+  liquids: LiquidCount?,   // how many liquids to invent (default: 5)
+  seed: Seed?,             // the first puzzle's number, to make a set again
   out: cli.File,           // the folder to save in
 } where table is none or liquids is none, "give a TABLE or --liquids, but not both"
 
@@ -41,6 +52,10 @@ Make is cli.Cli {
   table as "TABLE", liquids as "-n --liquids", seed as "-s --seed", out as "-o --out FOLDER"
 }
 
+Class is cli.Cli {
+  table as "TABLE", liquids as "-n --liquids", seed as "-s --seed", out as "-o --out FOLDER"
+}
+
 Invent is cli.Cli { liquids as "-n --liquids", seed as "-s --seed" }
 
 // It's printed on the pages, so it's kept short.
@@ -52,6 +67,13 @@ fn read_table(file: cli.FileOrDash) -> Table {
   bytes = io.reader_or_stdin(file.path()).read_all()
   text = bytes.utf8() else fail table_file.Mistakes { messages: ["save the table as UTF-8 text"] }
   table_file.parse(text)
+}
+
+fn read_or_invent(table: cli.FileOrDash?, liquids: LiquidCount?, seed: Seed) -> Table {
+  match table {
+    some(file) => read_table(file)
+    none => invent(liquids else usual_count, seed)
+  }
 }
 
 fn check_table(table: Table) {
@@ -73,12 +95,21 @@ fn is_leftover(name: Str, page_count: Int) -> Bool {
 // A name that's filled in like this is refused if it's a link, which would lead to some other file.
 fn save_page(folder: Path, name: Str, page: Str) { io.save("{folder}/{name}", page) }
 
+// Two runs at once would mix their pages, so they take turns if the disk has locks.
+fn wait_for_turn(folder: Path) -> io.Lock? {
+  io.lock("{folder}/") catch io.Error { reason: :unsupported, .. } { none }
+}
+
+fn warn_if_hard(made: [Puzzle]) {
+  if made.any(puzzle => selection.method_for(puzzle.table, puzzle.tubes) is :trial) {
+    print("This table makes a hard puzzle, which needs some trial and error.")
+  }
+}
+
 // The sheet goes last, so that a failure can't leave a new sheet beside the wrong key.
 fn save_pages(folder: Path, sheet_page: Str, key_pages: [Text]) {
   io.make_folders(folder)
-
-  // Two runs at once would mix their pages, so they take turns if the disk has locks.
-  _lock: io.Lock? = io.lock("{folder}/") catch io.Error { reason: :unsupported, .. } { none }
+  _lock = wait_for_turn(folder)
   for index, page in key_pages { save_page(folder, key_page_name(index + 1), page) }
   for entry in io.list(folder) {
     if is_leftover(entry.name, key_pages.size) and entry.stat.kind is not :folder {
@@ -91,11 +122,7 @@ fn save_pages(folder: Path, sheet_page: Str, key_pages: [Text]) {
 
 fn make_puzzle(options: Make) {
   seed = options.seed else fresh_seed()
-  table = match options.table {
-    some(file) => read_table(file)
-    none => invent(options.liquids else usual_count, seed)
-  }
-
+  table = read_or_invent(options.table, options.liquids, seed)
   puzzle = puzzles.make(table, seed)
   sheet_page = sheet.draw(puzzle.table, puzzle.tubes, seed).xml()
   key_pages = key.draw(puzzle).map(page => page.xml())
@@ -103,12 +130,43 @@ fn make_puzzle(options: Make) {
   save_pages(options.out.path(), sheet_page, key_pages)
 
   print("Puzzle {seed} has {puzzle.table.size()} bottles and {puzzle.tubes.size} tubes.")
-  if selection.method_for(puzzle.table, puzzle.tubes) is :trial {
-    print("This table makes a hard puzzle, which needs some trial and error.")
-  }
+  warn_if_hard([puzzle])
 
   key_names = List.filled_by(key_pages.size, index => key_page_name(index + 1))
   print("Saved {wording.listed(["puzzle.svg"] + key_names)} in {options.out.text()}")
+}
+
+// The sheets go last, so that a failure can't leave new sheets beside the wrong answers.
+fn save_set(folder: Path, sheets: Str, keys: Str) {
+  io.make_folders(folder)
+  _lock = wait_for_turn(folder)
+  save_page(folder, "keys.html", keys)
+  save_page(folder, "sheets.html", sheets)
+}
+
+fn make_set(options: Class) {
+  seed = options.seed else fresh_seed()
+  table = read_or_invent(options.table, options.liquids, seed)
+  set = class_set.make(table, seed, options.sheets)
+  sheets = booklet.bind(
+    "The Unlabeled Bottles",
+    set.map(puzzle => sheet.draw(table, puzzle.tubes, puzzle.seed)),
+  )
+  keys = booklet.bind("The Unlabeled Bottles: Keys", set.flat_map(puzzle => key.draw(puzzle)))
+
+  save_set(options.out.path(), sheets, keys)
+
+  numbers = wording.listed(set.map(puzzle => "{puzzle.seed}"))
+  print("Made {set.size} sheets of {table.size()} bottles: puzzles {numbers}.")
+
+  // An answer is only repeated once the set has all that there are.
+  answer_count = Set.of(set.map(puzzle => puzzle.answer)).size
+  if answer_count < set.size {
+    print("{table.size()} liquids allow only {answer_count} answers, so some are repeated.")
+  }
+
+  warn_if_hard(set)
+  print("Saved sheets.html and keys.html in {options.out.text()}")
 }
 
 fn print_invented(options: Invent) {
@@ -126,6 +184,7 @@ fn run() {
 
   match command {
     :make(options) => make_puzzle(options)
+    :class(options) => make_set(options)
     :check(file) => check_table(read_table(file))
     :invent(options) => print_invented(options)
   }

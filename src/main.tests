@@ -193,7 +193,7 @@ test "a refusal names the untested pair behind it, just before its advice" with 
       bottles: leave some of those out, or add a liquid that reacts differently with them
 
       """
-    for command in ["check -", "make - -o out"] {
+    for command in ["check -", "make - -o out", "class - --sheets 30 -o out"] {
       expect run_command(command, input: table) == CommandResult { exit_code: 1, stderr: report }
     }
   })
@@ -269,7 +269,7 @@ test "a comment after the liquids doesn't become part of a name" with scenarios 
       soda + dye = blue
       otherwise = no change
       """
-    for command in ["check -", "make - -o out"] {
+    for command in ["check -", "make - -o out", "class - --sheets 30 -o out"] {
       expect run_command(command, input: table) == CommandResult {
         exit_code: 2,
         stderr: "bottles: line 2: a comment needs a line of its own\n",
@@ -318,5 +318,116 @@ test "a mistaken command points to the help" with scenarios {
     help = run_command("make --help")
     expect help.exit_code == 0 and help.stdout.starts_with("usage: bottles make ")
     expect help.stdout.lines().any(line => line.starts_with("  -o, --out FOLDER "))
+  })
+}
+
+const set_files: List<Text> = ["sheets.html", "keys.html"]
+const saved_line = "Saved sheets.html and keys.html in out\n"
+
+test "class names its puzzles" with scenarios {
+  with_tool(() => {
+    expect run_command("class kitchen --sheets 6 -s 1 -o out") == CommandResult {
+      stdout: "Made 6 sheets of 6 bottles: puzzles 1, 12, 19, 22, 27 and 29.\n{saved_line}",
+    }
+
+    expect run_command("class -n 8 --sheets 4 -s 3 -o out") == CommandResult {
+      stdout: "Made 4 sheets of 8 bottles: puzzles 3, 4, 6 and 7.\n{saved_line}",
+    }
+  })
+}
+
+test "class says that answers are repeated, but only if one is" with scenarios {
+  with_tool(() => {
+    table = """
+      liquids: vinegar, soda, dye
+      vinegar + soda = bubbles
+      vinegar + dye = pink
+      soda + dye = blue
+      """
+    report = """
+      Made 8 sheets of 3 bottles: puzzles 1, 9, 23, 25, 27, 33, 34 and 35.
+      3 liquids allow only 6 answers, so some are repeated.
+      {saved_line}
+      """
+    expect run_command("class - --sheets 8 -s 1 -o out", input: table)
+      == CommandResult { stdout: report }
+    for size in [6, 7] {
+      outcome = run_command("class - --sheets {size} -s 1 -o out", input: table)
+      expect outcome.stdout.contains("repeated") == (size == 7)
+    }
+  })
+}
+
+test "class warns once of hard puzzles" with scenarios {
+  with_tool(() => {
+    table = """
+      liquids: dew, sap, tea, brine, tonic
+      dew + sap = no change
+      dew + tea = pale red
+      dew + brine = foam
+      dew + tonic = bubbles
+      sap + tea = no change
+      sap + brine = untested
+      sap + tonic = untested
+      tea + brine = foam
+      tea + tonic = pale red
+      brine + tonic = no change
+      """
+    report = """
+      Made 2 sheets of 5 bottles: puzzles 5 and 6.
+      This table makes a hard puzzle, which needs some trial and error.
+      {saved_line}
+      """
+    expect run_command("class - --sheets 2 -s 5 -o out", input: table)
+      == CommandResult { stdout: report }
+  })
+}
+
+test "a set has the pages that make draws, from the table that its first number invents"
+    with scenarios {
+  with_tool(() => {
+    expect run_command("class -n 8 --sheets 3 -s 3 -o out").exit_code == 0
+    write_file("table", run_command("invent -n 8 -s 3").stdout)
+    var sheets = List<Text>(), keys = List<Text>()
+    for number in [3, 4, 6] {
+      expect run_command("make table -s {number} -o one").exit_code == 0
+      sheets.push(saved("one/puzzle.svg"))
+      keys += ["key", "key-page-2", "key-page-3"].filter_map(name => read_file("one/{name}.svg"))
+    }
+
+    expect reading.pages_in(saved("out/sheets.html")) == sheets
+    expect reading.pages_in(saved("out/keys.html")) == keys and keys.size > 3
+
+    // The rest of the pupils' file is the same for any set, so no answer can be hidden there.
+    expect saved("out/sheets.html").cut_text("<section>").0
+      == booklet.bind("The Unlabeled Bottles", [])
+  })
+}
+
+test "a set's first number makes it again" with scenarios {
+  with_tool(() => {
+    first = run_command("class --sheets 2 -o first")
+    expect first.stdout.starts_with("Made 2 sheets of 5 bottles: puzzles ")
+    seed = first.stdout.words().get(7) else panic("the number is printed")
+    expect run_command("class --sheets 2 -s {seed} -o again").exit_code == 0
+    for name in set_files { expect saved("first/{name}") == saved("again/{name}") }
+  })
+}
+
+test "a refused table or command saves no set" with scenarios {
+  with_tool(() => {
+    expect run_command("class twins --sheets 2 -o out")
+      == CommandResult { exit_code: 1, stderr: twins_report }
+    for sheets in ["", "--sheets 1", "--sheets 101", "--sheets -3", "--sheets many", "--sheets"] {
+      refusal = run_command("class -n 5 -o out {sheets}")
+      expect refusal.exit_code == 2 and refusal.stdout == "" and refusal.stderr.contains("--sheets")
+    }
+
+    for options in ["-n 2", "-n 17", "--seed=-1", "kitchen -n 4", "gone"] {
+      expect run_command("class {options} --sheets 2 -o out")
+        == run_command("make {options} -o out")
+    }
+
+    for name in set_files { expect read_file("out/{name}") is none }
   })
 }

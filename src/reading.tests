@@ -34,6 +34,11 @@ pub fn read(svg: Str) -> Area {
   Area { elements: elements.sorted_by(element => (element.y, element.x)) }
 }
 
+// The SVG of each page in a booklet.
+pub fn pages_in(html: Str) -> List<Text> {
+  html.split_text("<section>").list()[1..].map(page => Text(page.trim_suffix("</section>\n")))
+}
+
 pub fn number(digits: Str) -> Int { digits.to_int() else panic("it's a number") }
 
 fn Element.measure(self, attribute: Str) -> Int {

@@ -16,6 +16,6 @@ def run(arguments, output):
 reader, closed_pipe = os.pipe()
 os.close(reader)
 with open("/dev/full", "w") as full_disk:
-    for arguments in ["invent", "check -", "make - -o out", "--help", "make --help"]:
+    for arguments in ["invent", "check -", "make - -o out", "class - --sheets 2 -o out", "--help", "make --help"]:
         assert run(arguments, full_disk) == (2, 'bottles: "standard output": the disk is full\n'), arguments
         assert run(arguments, closed_pipe) == (-signal.SIGPIPE, ""), arguments
