@@ -14,6 +14,10 @@ pub fn masthead(title: Str, seed: Int, page_number: Text? = none) -> Block {
   layout.row([left, right], layout.page_width - left.width - right.width, :center)
 }
 
+pub fn page_label(index: Int, page_count: Int) -> Text? {
+  if page_count > 1 { "Page {index + 1} of {page_count}" } else { none }
+}
+
 pub fn observation(table: Table, tube: Tube, number: Int) -> Block {
   layout.column(
     [

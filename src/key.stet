@@ -22,13 +22,10 @@ pub fn draw(puzzle: Puzzle) -> List<Html> {
   heading = column([figures.masthead(title, puzzle.seed), legend()], spacing)
   pages = layout.paginate(heading, sections(puzzle), spacing)
   List.filled_by(pages.size, index => {
-    page_number: Text? = if pages.size > 1 { "Page {index + 1} of {pages.size}" } else { none }
+    page_number = figures.page_label(index, pages.size)
     var blocks: List<Block> = [figures.masthead(title, puzzle.seed, page_number)] + pages[index]
     blocks.insert(if index == 0 { 2 } else { 1 }, legend())  // It goes below the shelf.
-
-    // The spare room is part of the page, so that a shrunken one still starts at the paper's top.
-    content = column(blocks, spacing)
-    layout.page(title, Block { ..content, height: layout.room_with(content) })
+    layout.full_page(title, column(blocks, spacing))
   })
 }
 

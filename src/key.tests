@@ -1,6 +1,6 @@
 import ./invention
 import ./model { letter }
-import ./reading { Area }
+import ./reading { Area, size_of }
 
 // The words that the page's legend puts beside each mark.
 fn Area.meanings(self) -> Map<List<Text>, Text> {
@@ -51,11 +51,6 @@ test "each page has the title, the puzzle's number, any page number, the legend 
 fn Area.bottom(self) -> Int {
   text = @elements.filter(element => not element.words.is_empty()).map(element => element.y + 15)
   (text + @frames().map(frame => frame.bottom)).max() else panic("it isn't blank")
-}
-
-fn size_of(svg: Str) -> (Int, Int) {
-  view = (svg.cut_text("viewBox='").1 else panic("it has a size")).cut('\'').0.words().list()
-  (reading.number(view[2]), reading.number(view[3]))
 }
 
 test "each page is A4, and holds whole panels until the next one wouldn't fit" {

@@ -117,6 +117,11 @@ pub fn shelves(blocks: [Block], width: Int, gap: Int) -> Block {
 
 // A ruled table. Each row and column is as large as its largest cell, with padding all around.
 pub fn ruled(rows: [List<Block>], padding: Int, min_width: Int = 0) -> Block {
+  column(ruled_rows(rows, padding, min_width), 0)
+}
+
+// The same table a row at a time, so that it can be shared out among pages.
+pub fn ruled_rows(rows: [List<Block>], padding: Int, min_width: Int) -> List<Block> {
   widths = List.filled_by(rows[0].size, index => widest(rows.map(cells => cells[index])))
   extra_width = max(2 * padding, (min_width - widths.sum()) / widths.size)
   var lines = List<Block>()
@@ -129,7 +134,7 @@ pub fn ruled(rows: [List<Block>], padding: Int, min_width: Int = 0) -> Block {
     lines.push(row(boxes, 0))
   }
 
-  column(lines, 0)
+  lines
 }
 
 // The height that the paper has room for, once it's shrunk just enough to hold this block.
@@ -162,6 +167,11 @@ pub fn paginate(heading: Block, sections: [List<Block>], gap: Int) -> List<List<
   }
 
   pages
+}
+
+// A page that includes its spare room, so that a shrunken one still starts at the paper's top.
+pub fn full_page(title: Str, content: Block) -> Html {
+  page(title, Block { ..content, height: room_with(content) })
 }
 
 // A whole SVG page. It grows past A4 if it has to, and a browser then shrinks it to fit the paper.

@@ -7,6 +7,7 @@ import ./class_set { SheetCount }
 import ./invention { LiquidCount, invent }
 import ./key
 import ./lookalikes
+import ./marking_list
 import ./puzzles { Puzzle, Seed }
 import ./reactions { Table }
 import ./selection
@@ -137,10 +138,11 @@ fn make_puzzle(options: Make) {
 }
 
 // The sheets go last, so that a failure can't leave new sheets beside the wrong answers.
-fn save_set(folder: Path, sheets: Str, keys: Str) {
+fn save_set(folder: Path, sheets: Str, answers: Str, keys: Str) {
   io.make_folders(folder)
   _lock = wait_for_turn(folder)
   save_page(folder, "keys.html", keys)
+  save_page(folder, "answers.html", answers)
   save_page(folder, "sheets.html", sheets)
 }
 
@@ -152,9 +154,10 @@ fn make_set(options: Class) {
     "The Unlabeled Bottles",
     set.map(puzzle => sheet.draw(table, puzzle.tubes, puzzle.seed)),
   )
+  answers = booklet.bind(marking_list.title, marking_list.draw(table.liquids, set))
   keys = booklet.bind("The Unlabeled Bottles: Keys", set.flat_map(puzzle => key.draw(puzzle)))
 
-  save_set(options.out.path(), sheets, keys)
+  save_set(options.out.path(), sheets, answers, keys)
 
   numbers = wording.listed(set.map(puzzle => "{puzzle.seed}"))
   print("Made {set.size} sheets of {table.size()} bottles: puzzles {numbers}.")
@@ -166,7 +169,7 @@ fn make_set(options: Class) {
   }
 
   warn_if_hard(set)
-  print("Saved sheets.html and keys.html in {options.out.text()}")
+  print("Saved sheets.html, answers.html and keys.html in {options.out.text()}")
 }
 
 fn print_invented(options: Invent) {

@@ -321,8 +321,8 @@ test "a mistaken command points to the help" with scenarios {
   })
 }
 
-const set_files: List<Text> = ["sheets.html", "keys.html"]
-const saved_line = "Saved sheets.html and keys.html in out\n"
+const set_files: List<Text> = ["sheets.html", "answers.html", "keys.html"]
+const saved_line = "Saved sheets.html, answers.html and keys.html in out\n"
 
 test "class names its puzzles" with scenarios {
   with_tool(() => {
@@ -397,6 +397,9 @@ test "a set has the pages that make draws, from the table that its first number 
 
     expect reading.pages_in(saved("out/sheets.html")) == sheets
     expect reading.pages_in(saved("out/keys.html")) == keys and keys.size > 3
+
+    rows = reading.read(saved("out/answers.html")).ruled("Puzzle")[1..]
+    expect rows.map(cells => cells[0].words()) == ["3", "4", "6"]
 
     // The rest of the pupils' file is the same for any set, so no answer can be hidden there.
     expect saved("out/sheets.html").cut_text("<section>").0

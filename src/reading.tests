@@ -41,6 +41,11 @@ pub fn pages_in(html: Str) -> List<Text> {
 
 pub fn number(digits: Str) -> Int { digits.to_int() else panic("it's a number") }
 
+pub fn size_of(svg: Str) -> (Int, Int) {
+  view = (svg.cut_text("viewBox='").1 else panic("it has a size")).cut('\'').0.words().list()
+  (number(view[2]), number(view[3]))
+}
+
 fn Element.measure(self, attribute: Str) -> Int {
   value = @tag.cut_text(" {attribute}='").1 else panic("it has that attribute")
   number(value.cut('\'').0)
