@@ -434,3 +434,48 @@ test "a refused table or command saves no set" with scenarios {
     for name in set_files { expect read_file("out/{name}") is none }
   })
 }
+
+test "a set replaces an earlier one, and class and make leave each other's files alone"
+    with scenarios {
+  with_tool(() => {
+    others = ["puzzle.svg", "key.svg", "key-page-7.svg", "sheets.html.bak", "notes.html"]
+    for name in others { write_file("out/{name}", name) }
+    for options in ["--sheets 4 -s 9 -o out", "--sheets 2 -s 1 -o out", "--sheets 2 -s 1 -o new"] {
+      expect run_command("class -n 3 {options}").exit_code == 0
+    }
+
+    for name in others { expect saved("out/{name}") == name }
+    expect run_command("make -n 3 -o out").exit_code == 0
+    for name in set_files { expect saved("out/{name}") == saved("new/{name}") }
+  })
+}
+
+test "no file of a set is saved through a link" with scenarios {
+  name = each(set_files)
+  with_tool(() => {
+    write_file("out/notes", "mine")
+    scenarios.main_host().run_function(() => {
+      file_details.make_symlink("notes", "out/{name}") catch _ { panic("the link is made") }
+    })
+
+    expect run_command("class -n 3 --sheets 2 -o out").exit_code == 2
+    expect saved("out/notes") == "mine"
+  })
+}
+
+test "whatever fails, new sheets are only ever beside their own answers and keys" with scenarios {
+  with_tool(() => {
+    expect run_command("class -n 3 --sheets 2 -s 1 -o new").exit_code == 0
+    for name in set_files { write_file("out/{name}", "old") }
+
+    outcome = simulate(() => run_command("class -n 3 --sheets 2 -s 1 -o out"))
+    if outcome.exit_code == 0 or saved("out/sheets.html") != "old" {
+      for name in set_files { expect saved("out/{name}") == saved("new/{name}") }
+    }
+  })
+}
+
+test "two sets in one folder don't mix their files" with scenarios {
+  command = "class -n 3 --sheets 2 -o out"
+  with_tool(() => scenarios.check_concurrent("{command} -s 1", "{command} -s 2"))
+}
