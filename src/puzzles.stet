@@ -25,6 +25,7 @@ pub type Puzzle {
 pub fn make(table: Table, seed: Seed) -> Puzzle {
   claim fails == lookalikes.has_any(table)
   claim if succeeds { identical(result.table, table) and result.seed == seed }
+  claim if succeeds { result.answer == answer_for(table.size(), seed) }
 
   lookalikes.refuse_any(table)
   var rng = random.new(seed)
