@@ -17,8 +17,22 @@ spec fn has_every_answer(answers: [List<Int>], count: Int) -> Bool {
   }
 }
 
+spec fn all_have_appeared(sheets: [Puzzle], count: Int) -> Bool {
+  every answer: List<Int> {
+    if is_labeling(answer, count) {
+      any sheet in sheets { sheet.answer == answer }
+    }
+  }
+}
+
 // The answers that count as used after these sheets.
 spec fn used_by(sheets: [Puzzle], count: Int) -> [List<Int>] {
+  claim every answer in result {
+    any sheet in sheets { sheet.answer == answer }
+  }
+
+  claim (every sheet in sheets { result.has(sheet.answer) }) or all_have_appeared(sheets, count)
+
   last = sheets.last() else return []
   used = used_by(sheets[..sheets.size - 1], count) + [last.answer]
   if has_every_answer(used, count) { [] } else { used }
@@ -39,6 +53,13 @@ spec fn follows_rules(set: [Puzzle], count: Int) -> Bool {
   }
 }
 
+spec fn is_fresh(set: [Puzzle], at: Int, count: Int) -> Bool {
+  0 < at < set.size
+    and set[at].answer != set[at - 1].answer
+    and ((every sheet in set[..at] { sheet.answer != set[at].answer })
+      or all_have_appeared(set[..at], count))
+}
+
 pub fn make(table: Table, first: Seed, size: SheetCount) -> List<Puzzle> {
   claim fails == lookalikes.has_any(table)
   claim if succeeds { result.size == size and result[0].seed == first }
@@ -47,6 +68,11 @@ pub fn make(table: Table, first: Seed, size: SheetCount) -> List<Puzzle> {
   }
 
   claim if succeeds { follows_rules(result, table.size()) }
+
+  // Neighbors never have the same answer, and none is repeated until they have all appeared.
+  claim if succeeds and table.size() > 1 {
+    every at in 1..size { is_fresh(result, at, table.size()) }
+  }
 
   var set: List<Puzzle> = [puzzles.make(table, first)], used = List<List<Int>>()
   for at in 1..size {
@@ -60,7 +86,24 @@ pub fn make(table: Table, first: Seed, size: SheetCount) -> List<Puzzle> {
     set.push(puzzles.make(table, next_number(previous, used)))
   }
 
+  prove every at in 1..size {
+    if table.size() > 1 { is_fresh(set, at, table.size()) }
+  } by {
+    rules_keep_answers_fresh(set, at, table.size())
+  }
+
   set
+}
+
+proof fn rules_keep_answers_fresh(set: [Puzzle], at: Int, count: Int) {
+  require count > 1, 0 < at < set.size, set[at - 1].table.size() == count, follows_rules(set, count)
+  claim is_fresh(set, at, count)
+
+  // Moving every liquid along by one bottle gives an answer that differs in all of them.
+  previous = set[at - 1].answer
+  moved = previous[1..] + [previous[0]]
+  prove is_labeling(moved, count) and differs(moved, previous)
+  prove may_follow(set[at].answer, previous, used_by(set[..at], count))
 }
 
 fn next_number(previous: Puzzle, used: [List<Int>]) -> Seed {
