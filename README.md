@@ -18,6 +18,34 @@ If no test could tell some liquids apart, the command names them, saves nothing 
 It also names any untested pairs that it may help to test. Any other mistake exits with 2, and so
 does output that can't be written.
 
+## A set for a whole class
+
+    tmp/bottles class examples/kitchen.txt --sheets 30 --seed 1 --out tmp/class
+    tmp/bottles class --liquids 8 --sheets 30 --seed 3 --out tmp/invented
+
+A set has 2 to 100 sheets, all from one table. The seed is the first sheet's number, and if you leave
+it out you get a fresh one. No answer is repeated until every possible one has been used. Each sheet's
+answer differs in every bottle from the one before it, unless no unused answer does, so hand the sheets
+out in order.
+
+You get three files, which replace any earlier set. Print each from a browser, on A4.
+
+- `sheets.html` has the pupils' sheets. It holds no answers, so you can send it to them.
+- `answers.html` is your marking list, with a row for each sheet and a box for the pupil's name.
+- `keys.html` has every sheet's key.
+
+To remake a lost sheet, find its number in the marking list, and give that to `make` with the same table:
+
+    tmp/bottles make examples/kitchen.txt --seed 19 --out tmp/lost
+
+If the table was invented, first get it back from `invent`, with the same `--liquids` and the number of
+the set's **first** sheet. Here the set began with puzzle 3, and puzzle 6 is lost:
+
+    tmp/bottles invent --liquids 8 --seed 3 > tmp/table.txt
+    tmp/bottles make tmp/table.txt --seed 6 --out tmp/lost
+
+Don't use `make --liquids 8 --seed 6`, which would invent another table.
+
 ## Writing a table
 
     # A line that begins with # is a comment.
@@ -52,7 +80,8 @@ invented liquids, and at 6.5 for 16.
 
 Many liquids with few kinds of result are slow: with only two kinds, 12 liquids took 3 seconds, 16
 took 25, and 20 hadn't finished in two minutes. Refusing 22 liquids with half their pairs untested
-took 80 seconds.
+took 80 seconds. A set takes as long as making each of its sheets: 100 sheets of 16 invented liquids
+took 16 seconds, and their keys fill 65 MB.
 
 ## What's proved, checked and tested
 
@@ -77,6 +106,10 @@ the check ensures this, and that no puzzle can skip it.
   anything is put into words, counted or drawn.
 - Sharing the key's shelf and panels out among pages loses none, repeats none and keeps their order.
   Drawing and saving those pages is only tested.
+- A set has as many puzzles as you ask for, all from one table, and starts at the seed. No answer
+  appears twice until every possible one has appeared, and then they all count as unused again.
+  Neighbors never have the same answer, and share a bottle's liquid only if no unused answer could avoid
+  that. That each puzzle is the first such one, counting up, and drawing and saving them are only tested.
 
 The proofs are about runs that finish. They don't rule out an endless search or a crash.
 
@@ -97,5 +130,10 @@ The proofs are about runs that finish. They don't rule out an endless search or 
 - That leftover pages are removed and other files are left alone, that a failing disk can't leave a
   new sheet beside the wrong key, and that two runs at once don't mix their pages. A `make` that
   fails may leave the old sheet beside pages of the new key, so check their numbers or run it again.
+  The same goes for `class`, which may leave the old sheets beside new keys or answers.
+- That a set's sheets and keys are the pages that `make` draws, in order, and that `sheets.html` holds
+  nothing else about the puzzles.
+- The marking list, which is read back: its headings, each sheet's row, and the size of its text.
+- That each page of a set's files takes one piece of A4. Only Chromium has been tried.
 
 Nothing checks that text fits its box in the reader's font, since its width is an estimate.
