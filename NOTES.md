@@ -1,7 +1,10 @@
 # Notes
 
 ## Open questions
-None.
+- If only unsafe mixes could tell some liquids apart, should the table be refused? It is, as for any
+  lookalikes, since a puzzle would need an unsafe tube, a second answer or the mark as a clue.
+- Should a refusal name an untested pair that's marked unsafe? It does, by rule 9, since a result in the
+  table can help even if it's never a tube. It then says not to mix that pair.
 
 ## Rules that must always hold
 1. Every tube shows what my table says for the two liquids that are really in those bottles.
@@ -20,16 +23,27 @@ None.
 11. A sheet shares a bottle's liquid with the previous sheet only if no unused answer could avoid that.
 12. Each sheet of a set has one row in the marking list and one key, and both give the only labeling
     that fits its tubes.
+13. No tube on any sheet or key mixes two bottles that hold a pair I marked unsafe.
+14. Every sheet says "do not mix" for each pair that I marked, and for no other.
 
 ## Other rules
-- An available test is a mix of two different liquids whose result the table gives. An untested pair
-  is never pictured, and it might look like anything, so it rules nothing out. What a liquid looks
-  like by itself is never a clue.
+- An available test is a mix of two different liquids whose result the table gives, and that isn't
+  marked unsafe. Only those count as tests in rule 3. An untested pair is never pictured, and it might
+  look like anything, so it rules nothing out. What a liquid looks like by itself is never a clue.
+- An unsafe mark isn't a clue. The key reasons from that pair's result as from any other, and the tubes
+  leave one labeling even for a pupil who ignores the marks. Marks never change a number's answer,
+  though they may change its tubes, or make it need trial and error.
+- An `unsafe:` line names one pair as a result's line does, anywhere after the list of liquids, and may
+  be repeated. The pair still needs a result, which may be `untested`. A line with `=` is always a
+  result's line, so a name may begin with "unsafe:". Quoted words, even `"do not mix"`, mark nothing.
+- Both of a marked pair's cells in the reference table have "do not mix" in bold, below the result.
+  An invented table has no marks.
 - Liquids that could be confused are reported as one group, so two of them may be in it only because
   each could be confused with a third.
 - Just before its closing advice, a refusal lists each untested pair that has a reported lookalike in
   it, unless the two make up a whole group. The liquids of a pair, and the pairs, are in the order of
-  the list of liquids. With no such pair, there's no such line.
+  the list of liquids. With no such pair, there's no such line. If any of them are marked unsafe, a line
+  after the advice names those again, and says to look their results up and not to mix them.
 - A "small" set of tubes has none to spare, though it isn't always the smallest possible. A spare tube
   is one that the puzzle could lose and still be solved by the same method. A puzzle that needs no
   trial and error is preferred to a shorter one that does.
