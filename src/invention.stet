@@ -29,7 +29,7 @@ pub fn invent(count: LiquidCount, seed: Int) -> Table {
   palette = invent_looks(count, edit rng)
   loop {
     seen = Map.of(reactions.pairs(count), pair => (pair, copy palette[rng.below(palette.size)]))
-    table = Table(liquids, seen)
+    table = Table(liquids, seen, unsafe_pairs: Set())
     if selection.method_for(table, labelings.every_test(table)) is :deduction { return table }
   }
 }

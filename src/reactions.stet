@@ -6,6 +6,7 @@ pub type Table {
   pub readonly looks: List<Look>,  // Each different result, once.
   // Only the lower triangle is kept, so the order of mixing can't matter.
   rows: List<List<Int?>>,
+  unsafe_pairs: Set<Pair>,
 }
   claim @rows.size == @liquids.size
   claim every liquid, row in @rows { row.size == liquid }
@@ -45,9 +46,9 @@ pub fn pairs(count: Int) -> List<Pair> {
   all
 }
 
-// The keys of `seen` have the smaller liquid first. A pair that it leaves out is untested.
-pub fn Table.new(liquids: [Text], seen: Map<Pair, Look>) -> Table {
-  claim result.liquids == liquids
+// Each pair has the smaller liquid first. One that `seen` leaves out is untested.
+pub fn Table.new(liquids: [Text], seen: Map<Pair, Look>, unsafe_pairs: Set<Pair>) -> Table {
+  claim result.liquids == liquids and result.marks_just(unsafe_pairs)
   claim every second in 0..liquids.size {
     every first in 0..second { result.lists(first, second, seen.get((first, second))) }
   }
@@ -75,7 +76,17 @@ pub fn Table.new(liquids: [Text], seen: Map<Pair, Look>) -> Table {
     rows.push(row)
   }
 
-  Table { liquids, looks: different, rows }
+  Table { liquids, looks: different, rows, unsafe_pairs }
+}
+
+// These pairs are unsafe in either order of mixing, and no others are.
+pub spec fn Table.marks_just(self, marked: Set<Pair>) -> Bool {
+  every second in 0..@size() {
+    every first in 0..second {
+      @is_unsafe(first, second) == marked.has((first, second))
+        and @is_unsafe(second, first) == marked.has((first, second))
+    }
+  }
 }
 
 // Mixing the two liquids gives this result. With none, the pair is untested.
@@ -109,6 +120,11 @@ pub fn Table.size(self) -> Int { @liquids.size }
 pub fn Table.mix(self, first: Int, second: Int) -> Int? {
   row = try @rows.get(max(first, second))
   try row.get(min(first, second))
+}
+
+// Whether the teacher marked the pair. That has no bearing on what `mix` gives for it.
+pub fn Table.is_unsafe(self, first: Int, second: Int) -> Bool {
+  @unsafe_pairs.has((min(first, second), max(first, second)))
 }
 
 pub proof fn order_of_mixing_is_ignored(table: Table, first: Int, second: Int) {

@@ -13,7 +13,12 @@ type BadLine { message: Text }
 type Entry = seen(Look) | untested
 
 // What has been read so far.
-type Draft { liquids: List<Text> = [], entries: Map<Pair, Entry> = Map(), otherwise: Entry? = none }
+type Draft {
+  liquids: List<Text> = [],
+  entries: Map<Pair, Entry> = Map(),
+  otherwise: Entry? = none,
+  unsafe_pairs: Set<Pair> = Set(),
+}
 
 const start_hint = "begin with a line such as \"liquids: vinegar, milk, water\""
 const comment_hint = "a comment needs a line of its own"
@@ -34,6 +39,7 @@ pub fn format(table: Table) -> Text {
   for pair in reactions.pairs(table.size()) {
     seen = table.mix(pair.0, pair.1).map(look => table.looks[look].caption())
     text.add("{table.pair_name(pair)} = {seen else "untested"}\n")
+    if table.is_unsafe(pair.0, pair.1) { text.add("unsafe: {table.pair_name(pair)}\n") }
   }
 
   text
@@ -42,6 +48,12 @@ pub fn format(table: Table) -> Text {
 fn Draft.read_line(edit self, line: Str) {
   if line.is_empty() or line.starts_with("#") { return }
   if @liquids.is_empty() { return @read_liquids(line) }
+
+  // A line with = gives a result, even for a liquid whose name begins with "unsafe:".
+  if not line.has('=') and line.cut(':') is (heading, some(names)) and key_of(heading) == "unsafe" {
+    @unsafe_pairs.add(@pair_named(names))
+    return
+  }
 
   (mixed, some(description)) = line.cut('=')
     else fail BadLine { message: "expected a line such as \"vinegar + milk = white clumps\"" }
@@ -123,7 +135,10 @@ spec fn Draft.given(self, pair: Pair) -> Look? {
 
 // A forgotten pair is a mistake, since a guess at it could contradict the real lesson.
 fn Draft.finish(self) -> Table {
-  claim if succeeds { result.liquids == @liquids }
+  claim if succeeds {
+    result.liquids == @liquids and result.marks_just(@unsafe_pairs)
+  }
+
   claim every second in 0..@liquids.size {
     every first in 0..second {
       if succeeds {
@@ -151,5 +166,5 @@ fn Draft.finish(self) -> Table {
   }
 
   if not messages.is_empty() { fail Mistakes { messages } }
-  Table(@liquids, seen)
+  Table(@liquids, seen, @unsafe_pairs)
 }

@@ -199,3 +199,58 @@ test "a damaged file is read or refused, and never crashes" (position: u8, inser
 test "a table that's written out reads back the same" (sample: model.Sample) {
   expect parse(format(sample.table())) == sample.table()
 }
+
+fn marked_in(table: Table) -> List<Pair> {
+  reactions.pairs(table.size()).filter(pair => table.is_unsafe(pair.0, pair.1))
+}
+
+test "unsafe lines mark just their pairs, wherever and however often they're typed" (seed: u32) {
+  var rng = random.new(seed), marked = List<Pair>()
+  var lines: List<Text> = ["L0 + L1 = red", "L2 + L1 = untested", "otherwise = foam"]
+  for (first, second) in reactions.pairs(4) {
+    forms: List<Text> = [
+      "unsafe: L{first} + L{second}",
+      "UNSAFE:l{second}+l{first}",
+      " Unsafe : L{second} + L{first}.",
+    ]
+    typed = rng.sample(forms, rng.below(3))
+    if not typed.is_empty() { marked.push((first, second)) }
+    lines += typed
+  }
+
+  rng.shuffle(edit lines)
+  table = parse("liquids: L0, L1, L2, L3\n{lines.join("\n")}")
+  expect marked_in(table) == marked
+  expect captions(table) == "red; foam; foam; ?; foam; foam"
+  expect parse(format(table)) == table
+}
+
+test "mistakes in an unsafe line" {
+  not_a_pair = "isn't two of the listed liquids with a + between"
+  (names, message) = each(
+    ("", "\"\" {not_a_pair}"),
+    ("a", "\"a\" {not_a_pair}"),
+    ("a + x", "\"a + x\" {not_a_pair}"),
+    ("a + b + c", "\"a + b + c\" {not_a_pair}"),
+    ("a + b, a + c", "\"a + b, a + c\" {not_a_pair}"),
+    ("a + b = red", "\"unsafe: a + b\" {not_a_pair}"),
+    ("a + A", "a mix needs two different liquids"),
+    ("a + b # fumes", "a comment needs a line of its own"),
+  )
+  expect mistakes_in("liquids: a, b, c\notherwise = red\nunsafe: {names}") == "line 3: {message}"
+}
+
+test "an unsafe line comes after the liquids, and doesn't stand in for a result" {
+  expect mistakes_in("unsafe: a + b\nliquids: a, b\na + b = red") == "line 1: {start_hint}"
+  expect mistakes_in("liquids: a, b\nunsafe: a + b") == "no result is given for a + b"
+}
+
+test "a marked liquid's name may have a plus, or look like an unsafe line itself" {
+  start = "liquids: a, unsafe: a, Cu2+\nunsafe: a + Cu2+ = red\notherwise = foam"
+  expect captions(parse(start)) == "foam; foam; red"
+  expect marked_in(parse(start)).is_empty()
+  expect marked_in(parse("{start}\nunsafe: Cu2+ + a")) == [(0, 2)]
+  expect marked_in(parse("{start}\nunsafe: unsafe: a + Cu2+")) == [(1, 2)]
+  expect mistakes_in("liquids: a, a + b, b + c, c\nunsafe: a + b + c")
+    == "line 2: \"a + b + c\" could be more than one pair, so rename a liquid that has a +"
+}
