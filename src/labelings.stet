@@ -51,22 +51,29 @@ pub spec fn is_faithful(table: Table, labeling: [Int], tube: Tube) -> Bool {
     and table.mix(labeling[tube.first], labeling[tube.second]) == tube.look
 }
 
+// The tube may be pictured, since it's faithful and its liquids aren't marked unsafe to mix.
+pub spec fn is_available(table: Table, labeling: [Int], tube: Tube) -> Bool {
+  is_faithful(table, labeling, tube)
+    and not table.is_unsafe(labeling[tube.first], labeling[tube.second])
+}
+
 // Every test that's available, for bottles that are filled in this way.
 pub fn all_tubes(table: Table, labeling: [Int]) -> List<Tube> {
-  claim every tube in result { is_faithful(table, labeling, tube) }
+  claim every tube in result { is_available(table, labeling, tube) }
   claim every tube: Tube {
-    if is_faithful(table, labeling, tube) { result.has(tube) }
+    if is_available(table, labeling, tube) { result.has(tube) }
   }
 
   var tubes = List<Tube>()
   for second in 0..labeling.size {
     for first in 0..second {
       invariant every tube: Tube {
-        if is_faithful(table, labeling, tube) and (tube.second, tube.first) < (second, first) {
+        if is_available(table, labeling, tube) and (tube.second, tube.first) < (second, first) {
           tubes.has(tube)
         }
       }
 
+      if table.is_unsafe(labeling[first], labeling[second]) { continue }
       look = table.mix(labeling[first], labeling[second]) else continue
       tubes.push(Tube { first, second, look })
     }
@@ -85,18 +92,20 @@ pub fn every_test(table: Table) -> List<Tube> {
   tubes = all_tubes(table, in_order)
   prove every second in 0..table.size() {
     every first in 0..second {
-      if table.mix(first, second) is some(look) { tubes.has(Tube { first, second, look }) }
+      if table.mix(first, second) is some(look) and not table.is_unsafe(first, second) {
+        tubes.has(Tube { first, second, look })
+      }
     }
   }
 
   tubes
 }
 
-// If each liquid n were labeled as `labeling[n]`, no mix in the table would give that away.
+// If each liquid n were labeled as `labeling[n]`, no available test would give that away.
 pub spec fn passes_every_test(table: Table, labeling: [Int]) -> Bool {
   is_labeling(labeling, table.size()) and every second in 0..table.size() {
     every first in 0..second {
-      if table.mix(first, second) is some(look) {
+      if table.mix(first, second) is some(look) and not table.is_unsafe(first, second) {
         table.could_show(labeling[first], labeling[second], look)
       }
     }

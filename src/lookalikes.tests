@@ -21,16 +21,24 @@ test "an untested pair can't tell two liquids apart" {
   expect groups_in("a, b, c", "a + b = red\na + c = untested") != "[]"
 }
 
+test "unsafe mixes can't tell two liquids apart, but a safe one can by differing from them" {
+  lines = "a + c = red\nb + c = blue\nunsafe: a + c"
+  expect groups_in("a, b, c", lines) == "[]"
+  expect groups_in("a, b, c", "{lines}\nunsafe: b + c") == "[[0, 1]]"
+}
+
 test "the liquids reported are those that trying every labeling can get wrong" {
   model.for_each_sample(sample => {
     table = sample.table()
     truth = sample.shuffled()
-    solutions = model.solutions(table, labelings.all_tubes(table, truth))
+    solutions = model.solutions(table, sample.safe_tubes(truth))
     reported = groups(table)
     for bottle, liquid in truth {
       group = reported.first_where(members => members.has(liquid))
       expect (group is not none) == solutions.any(solution => solution[bottle] != liquid)
-      if group is some(members) and not sample.has_untested {
+
+      // If some tests aren't available, two of a group may only be linked through a third.
+      if group is some(members) and not sample.has_untested and not sample.has_unsafe {
         expect Set.of(members) == Set.of(solutions.map(solution => solution[bottle]))
       }
     }

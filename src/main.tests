@@ -479,3 +479,106 @@ test "two sets in one folder don't mix their files" with scenarios {
   command = "class -n 3 --sheets 2 -o out"
   with_tool(() => scenarios.check_concurrent("{command} -s 1", "{command} -s 2"))
 }
+
+const bleach = """
+  liquids: vinegar, bleach, cabbage juice
+  vinegar + bleach = "poisonous fumes"
+  vinegar + cabbage juice = pink
+  bleach + cabbage juice = pale yellow
+  unsafe: vinegar + bleach
+  """
+
+const cleaners = """
+  liquids: vinegar, baking soda water, cabbage juice, bleach, ammonia
+  vinegar + baking soda water = bubbles
+  vinegar + cabbage juice = pink
+  vinegar + ammonia = warm
+  cabbage juice + baking soda water = blue
+  cabbage juice + ammonia = green
+  cabbage juice + bleach = pale yellow
+  bleach + vinegar = "poisonous fumes"
+  bleach + ammonia = "poisonous fumes"
+  otherwise = no change
+  unsafe: bleach + vinegar
+  unsafe: bleach + ammonia
+  """
+
+test "make and check accept a table with unsafe pairs" with scenarios {
+  with_tool(() => {
+    expect run_command("make - -s 1 -o out", input: bleach) == CommandResult {
+      stdout: "Puzzle 1 has 3 bottles and 2 tubes.\nSaved puzzle.svg and key.svg in out\n",
+    }
+
+    marked_twice = """
+      liquids: vinegar, baking soda water, cabbage juice, bleach
+      Unsafe: BLEACH+Vinegar
+      vinegar + baking soda water = bubbles
+      vinegar + cabbage juice = pink
+      vinegar + bleach = "poisonous fumes"
+      unsafe: vinegar + bleach
+      cabbage juice + baking soda water = blue
+      cabbage juice + bleach = pale yellow
+      otherwise = no change
+      """
+    expect run_command("make - -s 7 -o out", input: marked_twice) == CommandResult {
+      stdout: "Puzzle 7 has 4 bottles and 2 tubes.\nSaved puzzle.svg and key.svg in out\n",
+    }
+
+    expect run_command("check -", input: cleaners.replace(`"poisonous fumes"`, "untested"))
+      == CommandResult { stdout: "All 5 liquids can be told apart.\n" }
+  })
+}
+
+test "no sheet or key of a set pictures an unsafe mix" with scenarios {
+  with_tool(() => {
+    write_file("cleaners.txt", cleaners)
+    expect run_command("class cleaners.txt --sheets 6 -s 1 -o out") == CommandResult {
+      stdout: "Made 6 sheets of 5 bottles: puzzles 1, 4, 6, 8, 11 and 14.\n{saved_line}",
+    }
+
+    expect run_command("class cleaners.txt --sheets 30 -s 1 -o out").exit_code == 0
+    expect not saved("out/keys.html").contains("fumes")
+    for page in reading.pages_in(saved("out/sheets.html")) {
+      expect page.count("fumes") == 4  // Each pair has two cells in the reference table.
+    }
+
+    unmarked = cleaners.replace("unsafe:", "#")
+    expect run_command("class - --sheets 30 -s 1 -o plain", input: unmarked).exit_code == 0
+    expect saved("plain/keys.html").contains("fumes")
+    expect saved("plain/answers.html") == saved("out/answers.html")
+  })
+}
+
+test "a mistaken unsafe line is reported" with scenarios {
+  (table, message) = each(
+    (
+      bleach.replace(": vinegar + bleach", ": vinegar + blech"),
+      "line 5: \"vinegar + blech\" isn't two of the listed liquids with a + between",
+    ),
+    ("{bleach}\nunsafe: bleach + bleach", "line 6: a mix needs two different liquids"),
+    (bleach.replace("vinegar + bleach =", "#"), "no result is given for vinegar + bleach"),
+  )
+  with_tool(() => {
+    for command in ["check -", "make - -s 1 -o out", "class - --sheets 30 -o out"] {
+      expect run_command(command, input: table)
+        == CommandResult { exit_code: 2, stderr: "bottles: {message}\n" }
+    }
+  })
+}
+
+test "liquids that only unsafe mixes could tell apart are refused" with scenarios {
+  with_tool(() => {
+    table = """
+      liquids: vinegar, lemon juice, bleach
+      vinegar + bleach = bubbles
+      lemon juice + bleach = warm
+      otherwise = no change
+      unsafe: vinegar + bleach
+      unsafe: lemon juice + bleach
+      """
+    for command in ["check -", "make - -o out", "class - --sheets 30 -o out"] {
+      expect run_command(command, input: table)
+        == CommandResult { exit_code: 1, stderr: acids_report }
+    }
+  })
+}

@@ -2,13 +2,23 @@
 import random
 import ./labelings { Tube }
 import ./puzzles { Puzzle }
-import ./reactions { Table }
+import ./reactions { Pair, Table }
 import ./table_file
 
 type Count = Int where 2 <= it <= 10
 type Variety = Int where 1 <= it <= 4
 
-pub data Sample { seed: u32, count: Count, variety: Variety, has_untested: Bool }
+pub data Sample { seed: u32, count: Count, variety: Variety, has_untested: Bool, has_unsafe: Bool }
+
+// The pairs that the table marks, with the smaller liquid first.
+fn Sample.unsafe_pairs(self) -> List<Pair> {
+  var rng = random.stream(@seed, 2)
+  reactions.pairs(@count).filter(_ => @has_unsafe and rng.below(3) == 0)
+}
+
+pub fn Sample.marks(self, one: Int, other: Int) -> Bool {
+  @unsafe_pairs().any(pair => pair == (one, other) or pair == (other, one))
+}
 
 pub fn Sample.table(self) -> Table {
   var rng = random.new(@seed)
@@ -21,7 +31,18 @@ pub fn Sample.table(self) -> Table {
     }
   }
 
+  for (first, second) in @unsafe_pairs() { text.add("unsafe: L{first} + L{second}\n") }
   table_file.parse(text)
+}
+
+// Every tube that could be pictured, for bottles that are filled in this way.
+pub fn Sample.safe_tubes(self, labeling: [Int]) -> List<Tube> {
+  table = @table()
+  reactions.pairs(@count)
+    .filter(((first, second)) => not @marks(labeling[first], labeling[second]))
+    .filter_map(((first, second)) => {
+      table.mix(labeling[first], labeling[second]).map(look => Tube { first, second, look })
+    })
 }
 
 pub fn Sample.shuffled(self) -> List<Int> {
@@ -32,12 +53,13 @@ pub fn Sample.shuffled(self) -> List<Int> {
 
 // Runs the test on tables of every variety, with few enough liquids for `solutions`.
 pub fn for_each_sample<E>(check_one: fn(Sample) fails E) {
-  for seed in 0..400 {
+  for seed in 0..600 {
     check_one(Sample {
       seed: u32(seed),
       count: 2 + seed % 5,
       variety: 1 + seed % 4,
       has_untested: seed % 3 == 0,
+      has_unsafe: seed >= 400,
     })
   }
 }
@@ -49,8 +71,15 @@ pub fn for_each_puzzle<E>(check_one: fn(Puzzle) fails E) {
     check_one(puzzle)
   })
 
-  for seed in 0..8 {
-    sample = Sample { seed: u32(seed), count: 7 + seed % 4, variety: 4, has_untested: seed < 2 }
+  for seed in 0..10 {
+    sample = Sample {
+      seed: u32(seed),
+      count: 7 + seed % 4,
+      variety: 4,
+      has_untested: seed < 2,
+      has_unsafe: seed >= 8,
+    }
+
     check_one(puzzles.make(sample.table(), seed))
   }
 }

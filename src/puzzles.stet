@@ -16,6 +16,10 @@ pub type Puzzle {
 }
   // Each tube shows what the table lists for the liquids that are really in its bottles.
   claim every tube in @tubes { is_faithful(@table, @answer, tube) }
+  // No tube mixes two bottles that hold a pair that's marked unsafe.
+  claim every tube in @tubes {
+    not @table.is_unsafe(@answer[tube.first], @answer[tube.second])
+  }
   // The answer fits, and nothing else does.
   claim fits(@table, @tubes, @answer)
   claim every labeling: List<Int> {

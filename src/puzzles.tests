@@ -3,7 +3,7 @@ import ./model
 test "a table is refused if all its tests leave doubt, and otherwise gives one answer" {
   model.for_each_sample(sample => {
     table = sample.table()
-    if model.solutions(table, labelings.all_tubes(table, sample.shuffled())).size > 1 {
+    if model.solutions(table, sample.safe_tubes(sample.shuffled())).size > 1 {
       expect make(table, sample.seed) fails lookalikes.Found { .. }
       return
     }
@@ -12,6 +12,7 @@ test "a table is refused if all its tests leave doubt, and otherwise gives one a
     expect model.solutions(table, puzzle.tubes) == [puzzle.answer]
     for tube in puzzle.tubes {
       expect table.mix(puzzle.answer[tube.first], puzzle.answer[tube.second]) == tube.look
+      expect not sample.marks(puzzle.answer[tube.first], puzzle.answer[tube.second])
     }
   })
 }
@@ -47,4 +48,14 @@ test "a seed repeats its puzzle, and the seeds reach every shuffle" {
 
   expect answers.size == 24
   expect make(table, 7) == make(table, 7)
+}
+
+test "marks don't change the answer, and aren't needed to find it" {
+  model.for_each_sample(sample => {
+    if not sample.has_unsafe { return }
+    puzzle = make(sample.table(), sample.seed) catch _ { return }
+    unmarked = model.Sample { ..sample, has_unsafe: false }.table()
+    expect make(unmarked, sample.seed).answer == puzzle.answer
+    expect model.solutions(unmarked, puzzle.tubes) == [puzzle.answer]
+  })
 }

@@ -44,6 +44,12 @@ fn reference_table(table: Table) -> Block {
 
 fn reference_cell(table: Table, first: Int, second: Int) -> Block {
   if first == second { return line("—", :small) }
+  seen = listed_result(table, first, second)
+  if not table.is_unsafe(first, second) { return seen }
+  column([seen, line("do not mix", :heading)], 2, :center)
+}
+
+fn listed_result(table: Table, first: Int, second: Int) -> Block {
   look = table.mix(first, second) else return line("untested", :small)
   glassware.small_tube(table.looks[look])
 }

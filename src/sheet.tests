@@ -19,7 +19,10 @@ fn table_on(page: Area) -> Table {
   var text = "liquids: {names.join(", ")}\n"
   for (first, second) in reactions.pairs(names.size) {
     expect rows[first + 1][second + 1] == rows[second + 1][first + 1]
-    text.add("{rows[first + 1][0]} + {names[second]} = {rows[first + 1][second + 1]}\n")
+    pair = "{rows[first + 1][0]} + {names[second]}"
+    words = rows[first + 1][second + 1]
+    text.add("{pair} = {words.trim_suffix(" do not mix")}\n")
+    if words.ends_with(" do not mix") { text.add("unsafe: {pair}\n") }
   }
 
   expect rows[1..].map(cells => cells[0]) == names
@@ -63,13 +66,32 @@ test "every picture is the one for its caption" {
     for figure in page.tube_figures() { expect figure.pictures(figure.lines()[2..].join(" ")) }
     for cells in page.ruled("+")[1..] {
       for cell in cells[1..] {
-        if cell.words() is "—" | "untested" {
+        caption = Text(cell.words().trim_suffix(" do not mix"))
+        if caption is "—" | "untested" {
           expect cell.shapes().is_empty()
         } else {
-          expect cell.pictures(cell.words())
+          expect cell.pictures(caption)
         }
       }
     }
+  })
+}
+
+test "both cells of each marked pair end with a bold warning, and there's no other" {
+  model.for_each_sample(sample => {
+    puzzle = puzzles.make(sample.table(), sample.seed) catch _ { return }
+    page = reading.read(draw(puzzle.table, puzzle.tubes, puzzle.seed).xml())
+    var warning_count = 0
+    for first, cells in page.ruled("+")[1..] {
+      for second, cell in cells[1..] {
+        if not sample.marks(first, second) { continue }
+        lowest = cell.elements[cell.elements.size - 1]
+        expect lowest.words == "do not mix" and lowest.tag.contains("font-weight='700'")
+        warning_count += 1
+      }
+    }
+
+    expect page.words().count("do not mix") == warning_count
   })
 }
 
