@@ -9,7 +9,11 @@ import ./reactions { Pair, Table }
 import ./search
 
 // The names in each of the table's `groups`, and of the untested pairs that may tell them apart.
-pub data Found { groups: List<List<Text>>, worth_testing: List<Text> }
+pub data Found {
+  groups: List<List<Text>>,
+  worth_testing: List<Text>,
+  unsafe_to_test: List<Text>,  // Those of `worth_testing` that are marked unsafe.
+}
 
 // Some mix-up that no test would reveal puts the other liquid's label on this one.
 pub spec fn can_pass_for(table: Table, liquid: Int, other: Int) -> Bool {
@@ -59,9 +63,11 @@ pub fn refuse_any(table: Table) {
   }
 
   pairs = reactions.pairs(table.size()).filter(pair => is_worth_testing(table, found, pair))
+  marked = pairs.filter(pair => table.is_unsafe(pair.0, pair.1))
   fail Found {
     groups: found.map(group => group.map(liquid => table.liquids[liquid])),
     worth_testing: pairs.map(pair => table.pair_name(pair)),
+    unsafe_to_test: marked.map(pair => table.pair_name(pair)),
   }
 }
 

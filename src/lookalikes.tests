@@ -68,6 +68,18 @@ test "the pairs named are the untested ones with a lookalike, unless they're a w
   })
 }
 
+test "a pair that's named is warned of exactly if it's marked unsafe" {
+  model.for_each_sample(sample => {
+    table = sample.table()
+    refuse_any(table) catch found {
+      marked = reactions.pairs(sample.count)
+        .filter(((first, second)) => sample.marks(first, second))
+        .map(((first, second)) => "L{first} + L{second}")
+      expect found.unsafe_to_test == found.worth_testing.filter(name => marked.has(name))
+    }
+  })
+}
+
 test "no result for a pair that isn't named would rule out a single labeling" {
   model.for_each_sample(sample => {
     table = sample.table()

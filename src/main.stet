@@ -200,6 +200,11 @@ fn describe_lookalikes(found: lookalikes.Found) -> List<Text> {
   }
 
   lines.push("leave some of those out, or add a liquid that reacts differently with them")
+  if not found.unsafe_to_test.is_empty() {
+    pairs = wording.listed(found.unsafe_to_test, "or")
+    lines.push("do not mix {pairs}, which you marked unsafe, but look up what would be seen")
+  }
+
   lines
 }
 

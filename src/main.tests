@@ -582,3 +582,19 @@ test "liquids that only unsafe mixes could tell apart are refused" with scenario
     }
   })
 }
+
+test "a refusal names an unsafe pair whose result would help, but says not to mix it"
+    with scenarios {
+  with_tool(() => {
+    report = """
+      bottles: no available test can tell vinegar, bleach and cabbage juice apart
+      bottles: it may help to test vinegar + bleach
+      bottles: leave some of those out, or add a liquid that reacts differently with them
+      bottles: do not mix vinegar + bleach, which you marked unsafe, but look up what would be seen
+
+      """
+    expect run_command("check -", input: bleach.replace(`"poisonous fumes"`, "untested"))
+      == CommandResult { exit_code: 1, stderr: report }
+    expect run_command("check -", input: bleach).exit_code == 0
+  })
+}
