@@ -83,23 +83,43 @@ took 25, and 20 hadn't finished in two minutes. Refusing 22 liquids with half th
 took 80 seconds. A set takes as long as making each of its sheets: 100 sheets of 16 invented liquids
 took 16 seconds, and their keys fill 65 MB.
 
+## Marking a pair as unsafe
+
+    unsafe: vinegar + bleach
+
+Give each unsafe pair a line like this, anywhere after the list of liquids. No tube on a sheet or a key
+will mix it, and both of its cells in the reference table say **do not mix**. The pair still needs a
+result, from its own line or from `otherwise`, and that may be `untested`.
+
+**The program knows no chemistry: only the pairs that you mark are treated as unsafe.** A result such
+as `"poisonous fumes"` doesn't mark one.
+
+The mark is a warning, and isn't a clue, so the key reasons from that pair's result as from any other.
+A puzzle's number gives the same answer with or without marks, though its tubes may differ.
+
+If only unsafe mixes could tell some liquids apart, the table is refused, even though their results
+differ. If a refusal names an untested pair that you marked, it tells you to look the result up.
+
 ## What's proved, checked and tested
 
 **Checked on every puzzle before it's drawn:** each tube shows what the table lists for the liquids
-in its bottles, the key's labeling fits all the tubes, and no other labeling does. It's proved that
-the check ensures this, and that no puzzle can skip it.
+in its bottles, those liquids aren't a pair that's marked unsafe, the key's labeling fits all the tubes,
+and no other labeling does. It's proved that the check ensures this, and that no puzzle can skip it.
 
 **Proved,** for tables of any size:
 - Once its lines are read, the table gives each pair the result on that pair's line, or else the one
   on the `otherwise` line, in either order of mixing. The solver counts two results as one exactly
   when their color, effects and quoted words match. Reading a line, and deciding whether two names or
   two quoted phrases match, are only tested.
+- Once its `unsafe:` lines are read, the table marks just their pairs, in either order of mixing.
 - A table is refused for lookalikes exactly when some wrong labeling would pass every available
-  test. Two liquids that could be confused are in one group, and no group has a liquid that couldn't
+  test, which is every mix that has a known result and isn't marked unsafe.
+  Two liquids that could be confused are in one group, and no group has a liquid that couldn't
   be confused. That unrelated groups are kept apart, that `check` runs this search, and printing the
   names are only tested.
 - The refusal's list of pairs to test has every untested pair whose result could rule out such a
-  labeling. That it has no more than NOTES.md says, its order and printing it are only tested.
+  labeling. That it has no more than NOTES.md says, its order, its warning about unsafe pairs and
+  printing it are only tested.
 - The key's reasoning never crosses out what a bottle really holds, or anything that the tubes so far
   allow, and it ends with just that one liquid for each bottle. Each of its reasons is true of the
   real bottles, so each list of mixes includes the real one. These proofs stop before
@@ -118,7 +138,9 @@ The proofs are about runs that finish. They don't rule out an endless search or 
   compare with a solver that tries every labeling, on up to six liquids.
 - That large families of lookalikes, such as 8 acids and 10 bases, are reported promptly.
 - The sheet, which is read back by where things are on the page. Its words alone lead to the one
-  answer, each picture is the one for its caption, and its grid and labels are blank.
+  answer, each picture is the one for its caption, and its grid and labels are blank. It says
+  "do not mix" in bold in both cells of each marked pair, and nowhere else.
+- That marks don't change a puzzle's answer, and that the key never reasons from them.
 - The key, which is read back in the same way, on up to ten liquids. That covers each label, tube and
   mark, and that each sentence follows from the tubes so far. One key of 28 bottles has its labels
   checked against its sheet.
