@@ -127,6 +127,8 @@ pub fn Table.is_unsafe(self, first: Int, second: Int) -> Bool {
   @unsafe_pairs.has((min(first, second), max(first, second)))
 }
 
+pub fn Table.has_unsafe_pairs(self) -> Bool { not @unsafe_pairs.is_empty() }
+
 pub proof fn order_of_mixing_is_ignored(table: Table, first: Int, second: Int) {
   claim table.mix(first, second) == table.mix(second, first)
   claim table.mix(first, first) is none

@@ -49,6 +49,24 @@ pub fn has_no_rival(table: Table, tubes: [Tube], answer: [Int]) -> Bool {
   true
 }
 
+// Crosses out each cell that fails as soon as it's assumed, with no further guess.
+pub fn without_hopeless(table: Table, tubes: [Tube], start: Grid) -> Grid {
+  claim every labeling: List<Int> {
+    if fits(table, tubes, labeling) and start.allows(labeling) { result.allows(labeling) }
+  }
+
+  var grid = copy start
+  for cell in start.open {
+    var tried = assuming(grid, cell)
+    _ = tried.deduce(table, tubes)
+    if is_dead_end(tried, table.size()) or is_overbooked(tried, table.size()) {
+      grid = without(grid, cell)
+    }
+  }
+
+  grid
+}
+
 // Whether a bottle has no liquid left, or a liquid has no bottle.
 fn is_dead_end(grid: Grid, count: Int) -> Bool {
   claim every labeling: List<Int> {

@@ -17,6 +17,11 @@ assert done.stderr.splitlines()[:-1] == [
     for names in (acids, bases)
 ]
 
+# Nor does it take long if no acid may be mixed with a base.
+table += "".join(f"\nunsafe: {acid} + {base}" for acid in acids for base in bases)
+marked = subprocess.run(command, input=table, text=True, capture_output=True, timeout=30)
+assert (marked.returncode, marked.stderr) == (1, done.stderr)
+
 # However many untested pairs there are, the line that names them isn't cut short.
 names = [f"solution number {n}" for n in range(30)]
 table = f"liquids: {', '.join(names)}\notherwise = untested"
