@@ -102,41 +102,43 @@ differ. If a refusal names an untested pair that you marked, it tells you to loo
 
 ## What's proved, checked and tested
 
-**Checked on every puzzle before it's drawn:** each tube shows what the table lists for the liquids
-in its bottles, those liquids aren't a pair that's marked unsafe, the key's labeling fits all the tubes,
-and no other labeling does. It's proved that the check ensures this, and that no puzzle can skip it.
+The checks and proofs begin once your table's lines have been read, and stop before anything is put
+into words, drawn or saved. Those jobs are only tested, and so is deciding whether two names or two
+quoted phrases match. The proofs don't rule out a crash, or a search that's very slow or never ends.
+
+**Checked on every puzzle before it's drawn:**
+- Each tube shows what the table lists for the liquids in its bottles.
+- No tube mixes a pair that's marked unsafe, **if the bottles are filled as that puzzle's own key shows.**
+  With bottles that were filled for another sheet, even one of the same set, it may.
+- The key's labeling fits all the tubes, and no other labeling does.
+
+It's proved that the check ensures all this, and that no puzzle can skip it.
 
 **Proved,** for tables of any size:
-- Once its lines are read, the table gives each pair the result on that pair's line, or else the one
-  on the `otherwise` line, in either order of mixing. The solver counts two results as one exactly
-  when their color, effects and quoted words match. Reading a line, and deciding whether two names or
-  two quoted phrases match, are only tested.
-- Once its `unsafe:` lines are read, the table marks just their pairs, in either order of mixing.
-- A table is refused for lookalikes exactly when some wrong labeling would pass every available
-  test, which is every mix that has a known result and isn't marked unsafe.
-  Two liquids that could be confused are in one group, and no group has a liquid that couldn't
-  be confused. That unrelated groups are kept apart, that `check` runs this search, and printing the
-  names are only tested.
-- The refusal's list of pairs to test has every untested pair whose result could rule out such a
-  labeling. That it has no more than NOTES.md says, its order, its warning about unsafe pairs and
-  printing it are only tested.
-- The key's reasoning never crosses out what a bottle really holds, or anything that the tubes so far
-  allow, and it ends with just that one liquid for each bottle. Each of its reasons is true of the
-  real bottles, so each list of mixes includes the real one. These proofs stop before
-  anything is put into words, counted or drawn.
-- Sharing the key's shelf and panels out among pages loses none, repeats none and keeps their order.
-  Drawing and saving those pages is only tested.
-- A set has as many puzzles as you ask for, all from one table, and starts at the seed. No answer
-  appears twice until every possible one has appeared, and then they all count as unused again.
-  Neighbors never have the same answer, and share a bottle's liquid only if no unused answer could avoid
-  that. That each puzzle is the first such one, counting up, and drawing and saving them are only tested.
-
-The proofs are about runs that finish. They don't rule out an endless search or a crash.
+- Each pair gets the result on its own line, or else the one on the `otherwise` line. Just the pairs on
+  `unsafe:` lines are marked. The order of mixing makes no difference to either.
+- Two results count as the same exactly when their color, effects and quoted words match.
+- A table is refused for lookalikes exactly when some wrong labeling would pass every available test.
+  A test is available if the mix has a known result and isn't marked unsafe. That `check` refuses the
+  same tables as `make` and `class` is only tested.
+- A refusal puts any two liquids that could be confused in one group, and no group has a liquid that
+  couldn't be confused. That unrelated groups are kept apart is only tested.
+- A refusal lists every untested pair whose result could rule out one of those wrong labelings. Which
+  other pairs it lists, their order and its warning about unsafe ones are only tested.
+- The key never crosses out what a bottle really holds, or anything that the tubes so far allow. It
+  ends with just the right liquid for each bottle.
+- Each of the key's reasons is true of the real bottles, so each list of mixes includes the real one.
+- When the key is split into pages, no part of it is lost, repeated or put out of order.
+- A set has as many puzzles as you ask for, all from one table, and starts at the seed.
+- No answer appears twice in a set until every possible one has appeared, and then they all count as
+  unused again. Neighboring sheets never have the same answer, and share a bottle's liquid only if no
+  unused answer could avoid that. That each sheet has the next number that meets these rules is only tested.
 
 **Only tested:**
 - That a puzzle is found for every table without lookalikes, and has no spare tube. These tests
   compare with a solver that tries every labeling, on up to six liquids.
-- That large families of lookalikes, such as 8 acids and 10 bases, are reported promptly.
+- That two large families of lookalikes, 8 acids and 10 bases, are reported promptly. Some other tables
+  with untested or unsafe pairs take minutes to refuse, even with only 13 liquids.
 - The sheet, which is read back by where things are on the page. Its words alone lead to the one
   answer, each picture is the one for its caption, and its grid and labels are blank. It says
   "do not mix" in bold in both cells of each marked pair, and nowhere else.
