@@ -59,3 +59,41 @@ a file with mixed line breaks, as pasting can give, so it's rare. But the unsafe
 - **Quotes can change a result.** `"green gas"` is drawn as a green liquid with bubbles. `blue glows "light"`
   becomes "pale blue, glows", though it's refused without the quotes. But `pink "hisses"` and
   `"pink, hisses"` count as two results, so a puzzle may turn on where the quotes are.
+
+## 2027-01-08, at 37bde63
+
+### What I tried
+- The key's reasoning, on 3,000 random tables of 4 to 7 liquids with untested and unsafe pairs. For the 934
+  puzzles that were made, I checked each deduction and each mark in the grids, and that nothing is crossed
+  out that some labeling still allows. Just the 217 keys that use trial and error were called hard, and
+  none of those had a spare tube.
+- Sets of 100 sheets of 3, 4 and 5 liquids. Their numbers follow the rule in NOTES.md, and `invent` and
+  `make` remade every sheet exactly.
+- Timing `check` on 3,600 tables of 8 to 16 liquids, and `make` on the 1,412 that it accepted. `make` never
+  panicked or refused one, and took at most 37 s.
+- Printing the SVG pages and a set of 40 from Chromium, long chemical names, Hebrew, dark colors with
+  effects, and control characters in names and notes.
+- Odd seeds and folder names, a table from a pipe, a pipe, folder or hard link in a page's place, a private
+  `answers.html`, and killing `class` while it saves.
+
+### Bugs
+I found no new one. The two above are still open. The first also happens with only 12 liquids: a table
+with 30 untested and 36 unsafe pairs took 150 s to refuse.
+
+### For the owner to decide
+- **Matching numbers don't show that a sheet and a key belong together, once the table has been edited.**
+  Swap the first two names in the list of liquids in examples/kitchen.txt, and change no result. Puzzle 19
+  then has vinegar in C, where it was in D, so a lost sheet that's remade no longer fits the marking list.
+  Add `unsafe: vinegar + milk` instead, and it has the old answer but four other tubes. This also defeats
+  README.md's advice to "check their numbers" after a failure. I ran `class --sheets 30 --seed 1` again
+  with the swapped list, and killed it once `answers.html` was replaced. That left the old sheets beside
+  new answers with the same numbers. Should the pages show which table they came from?
+- **Sediment and layers can hardly be seen in a black tube.** `black`, `black precipitate` and `black layers`
+  look the same in the reference table, and the large tube's sediment is barely there. `dark brown sediment`
+  is little better. The captions are right, so the puzzle can be solved. Should the pictures differ too?
+- **Nothing warns that the pupils' sheet is too small to read.** On A4, the results in its table come to
+  7.4 points for 8 invented liquids, 5 for 12, and 3.9 for 16. README.md says that the sheet is shrunk, but
+  gives sizes only for the key, whose text is larger. Should `make` and `class` say so?
+- **A set can take minutes with nothing printed, even with several kinds of result.** For 13 liquids with
+  five kinds, 21 untested pairs and 8 unsafe ones, `check` passed at once, and 30 sheets took 4 minutes.
+  Only then does `class` say that the puzzles are hard. Should it, or `check`, say that first?
