@@ -503,6 +503,8 @@ const cleaners = """
   unsafe: bleach + ammonia
   """
 
+const own_bottles = "A sheet is safe only with bottles filled for its own puzzle number."
+
 test "make and check accept a table with unsafe pairs" with scenarios {
   with_tool(() => {
     expect run_command("make - -s 1 -o out", input: bleach) == CommandResult {
@@ -533,7 +535,7 @@ test "no sheet or key of a set pictures an unsafe mix" with scenarios {
   with_tool(() => {
     write_file("cleaners.txt", cleaners)
     expect run_command("class cleaners.txt --sheets 6 -s 1 -o out") == CommandResult {
-      stdout: "Made 6 sheets of 5 bottles: puzzles 1, 4, 6, 8, 11 and 14.\n{saved_line}",
+      stdout: "Made 6 sheets of 5 bottles: puzzles 1, 4, 6, 8, 11 and 14.\n{own_bottles}\n{saved_line}",
     }
 
     expect run_command("class cleaners.txt --sheets 30 -s 1 -o out").exit_code == 0
@@ -596,5 +598,30 @@ test "a refusal names an unsafe pair whose result would help, but says not to mi
     expect run_command("check -", input: bleach.replace(`"poisonous fumes"`, "untested"))
       == CommandResult { exit_code: 1, stderr: report }
     expect run_command("check -", input: bleach).exit_code == 0
+  })
+}
+
+// A table that still needs a result for vinegar + bleach.
+const juice = """
+  liquids: vinegar, bleach, juice
+  vinegar + juice = pink
+  bleach + juice = yellow
+  """
+
+test "class warns that a marked table's sheets can't share their bottles" with scenarios {
+  with_tool(() => {
+    table = "{juice}\nvinegar + bleach = \"fumes\"\nunsafe: vinegar + bleach\n"
+    report = """
+      Made 8 sheets of 3 bottles: puzzles 1, 9, 23, 25, 27, 33, 34 and 35.
+      3 liquids allow only 6 answers, so some are repeated.
+      {own_bottles}
+      {saved_line}
+      """
+    expect run_command("class - --sheets 8 -s 1 -o out", input: table)
+      == CommandResult { stdout: report }
+    expect set_files.map(name => saved("out/{name}").count(own_bottles)) == [8, 1, 0]
+
+    expect not run_command("make - -o out", input: table).stdout.contains(own_bottles)
+    expect saved("out/puzzle.svg").count(own_bottles) == 1
   })
 }
