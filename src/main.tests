@@ -1,7 +1,7 @@
 // These run the real main on a simulated machine.
 import file_details
 import server/scenarios { CommandResult, read_file, run_command, write_file }
-import ./reading
+import ./reading { own_bottles }
 
 const kitchen: Str = embed "../examples/kitchen.txt"
 
@@ -502,8 +502,6 @@ const cleaners = """
   unsafe: bleach + vinegar
   unsafe: bleach + ammonia
   """
-
-const own_bottles = "A sheet is safe only with bottles filled for its own puzzle number."
 
 test "make and check accept a table with unsafe pairs" with scenarios {
   with_tool(() => {

@@ -1,16 +1,18 @@
 import ./class_set
 import ./invention { invent }
 import ./model
-import ./reading { size_of }
+import ./reading { own_bottles, size_of }
 import ./table_file
 
 const kitchen: Str = embed "../examples/kitchen.txt"
+const marked_kitchen = "{kitchen}unsafe: vinegar + milk"
 
 test "every page has the headings, and each sheet has one whole row with its answer" {
   (table, size) = each(
     (invent(3, 1), 2),
     (invent(3, 1), 100),
     (table_file.parse(kitchen), 30),
+    (table_file.parse(marked_kitchen), 30),
     (invent(10, 1), 3),
   )
   set = class_set.make(table, 1, size)
@@ -36,8 +38,20 @@ test "every page has the headings, and each sheet has one whole row with its ans
   }
 }
 
+test "every page warns against sharing bottles exactly if the table has a mark" {
+  (text, has_mark) = each((kitchen, false), (marked_kitchen, true))
+  table = table_file.parse(text)
+  size = each(2, 60)
+  pages = draw(table.liquids, class_set.make(table, 1, size)).map(svg => reading.read(svg.xml()))
+  expect (pages.size > 1) == (size == 60)
+  for page in pages {
+    expect page.words().count(own_bottles) == if has_mark { 1 } else { 0 }
+    expect page.has_bold_above(own_bottles, "Puzzle") == has_mark
+  }
+}
+
 test "the kitchen's list prints at 9 points or more, however long its numbers are" {
-  table = table_file.parse(kitchen)
+  table = table_file.parse(each(kitchen, marked_kitchen))
   set = class_set.make(table, each(1, 999_999, Int.max_value() - 50), 30)
   for page in draw(table.liquids, set) {
     expect size_of(page.xml()) == (794, 1123)

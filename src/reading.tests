@@ -140,3 +140,13 @@ pub fn Area.figures(self, is_top: fn(Element) -> Bool) -> List<Area> {
 pub fn Area.pictures(self, caption: Str) -> Bool {
   @shapes() == read(glassware.large_tube(looks.parse(caption)).svg.text()).shapes()
 }
+
+pub const own_bottles = "A sheet is safe only with bottles filled for its own puzzle number."
+
+// Whether these words are a line in bold, higher up than the line `lower`.
+pub fn Area.has_bold_above(self, words: Str, lower: Str) -> Bool {
+  below = @elements.first_where(element => element.words == lower) else panic("it has that line")
+  @elements.any(element => {
+    element.words == words and element.tag.contains("font-weight='700'") and element.y < below.y
+  })
+}

@@ -1,6 +1,6 @@
 import ./model
 import ./puzzles
-import ./reading { Area }
+import ./reading { Area, own_bottles }
 import ./table_file
 
 // The reference table, the tubes and the space to work in.
@@ -92,6 +92,14 @@ test "both cells of each marked pair end with a bold warning, and there's no oth
     }
 
     expect page.words().count("do not mix") == warning_count
+  })
+}
+
+test "a sheet warns against other bottles, above its tubes, exactly if its table has a mark" {
+  for_each_sheet((_, page) => {
+    has_mark = page.lines().has("do not mix")
+    expect page.words().count(own_bottles) == if has_mark { 1 } else { 0 }
+    expect page.has_bold_above(own_bottles, "Tube 1") == has_mark
   })
 }
 
