@@ -38,6 +38,9 @@
   result's line, so a name may begin with "unsafe:". Quoted words, even `"do not mix"`, mark nothing.
 - Both of a marked pair's cells in the reference table have "do not mix" in bold, below the result.
   An invented table has no marks.
+- If the table has a mark, "A sheet is safe only with bottles filled for its own puzzle number." is in
+  bold above each sheet's tubes, and above the column headings on each page of the marking list. The key
+  doesn't have it. `class` prints it once, just before its "Saved" line, and no other command does.
 - Liquids that could be confused are reported as one group, so two of them may be in it only because
   each could be confused with a third.
 - Just before its closing advice, a refusal lists each untested pair that has a reported lookalike in

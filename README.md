@@ -94,6 +94,9 @@ result, from its own line or from `otherwise`, and that may be `untested`.
 **The program knows no chemistry: only the pairs that you mark are treated as unsafe.** A result such
 as `"poisonous fumes"` doesn't mark one.
 
+**A sheet is safe only with bottles filled for its own puzzle number,** so a class can't share one row
+of bottles. If your table has a mark, each sheet and each page of the marking list says so, as does `class`.
+
 The mark is a warning, and isn't a clue, so the key reasons from that pair's result as from any other.
 A puzzle's number gives the same answer with or without marks, though its tubes may differ.
 

@@ -18,6 +18,12 @@ pub fn page_label(index: Int, page_count: Int) -> Text? {
   if page_count > 1 { "Page {index + 1} of {page_count}" } else { none }
 }
 
+// Puts the warning against sharing bottles above the content, if the table has a mark.
+pub fn with_bottles_warning(table: Table, take content: Block) -> Block {
+  if not table.has_unsafe_pairs() { return content }
+  layout.column([line(wording.bottles_warning, :heading, :start), content], 8)
+}
+
 pub fn observation(table: Table, tube: Tube, number: Int) -> Block {
   layout.column(
     [

@@ -154,7 +154,7 @@ fn make_set(options: Class) {
     "The Unlabeled Bottles",
     set.map(puzzle => sheet.draw(table, puzzle.tubes, puzzle.seed)),
   )
-  answers = booklet.bind(marking_list.title, marking_list.draw(table.liquids, set))
+  answers = booklet.bind(marking_list.title, marking_list.draw(table, set))
   keys = booklet.bind("The Unlabeled Bottles: Keys", set.flat_map(puzzle => key.draw(puzzle)))
 
   save_set(options.out.path(), sheets, answers, keys)
@@ -169,6 +169,7 @@ fn make_set(options: Class) {
   }
 
   warn_if_hard(set)
+  if table.has_unsafe_pairs() { print(wording.bottles_warning) }
   print("Saved sheets.html, answers.html and keys.html in {options.out.text()}")
 }
 

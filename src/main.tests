@@ -529,6 +529,12 @@ test "make and check accept a table with unsafe pairs" with scenarios {
   })
 }
 
+fn marking_rows(folder: Str) -> List<List<Text>> {
+  reading.pages_in(saved("{folder}/answers.html")).flat_map(page => {
+    reading.read(page).ruled("Puzzle")[1..].map(cells => cells.map(cell => cell.words()))
+  })
+}
+
 test "no sheet or key of a set pictures an unsafe mix" with scenarios {
   with_tool(() => {
     write_file("cleaners.txt", cleaners)
@@ -545,7 +551,7 @@ test "no sheet or key of a set pictures an unsafe mix" with scenarios {
     unmarked = cleaners.replace("unsafe:", "#")
     expect run_command("class - --sheets 30 -s 1 -o plain", input: unmarked).exit_code == 0
     expect saved("plain/keys.html").contains("fumes")
-    expect saved("plain/answers.html") == saved("out/answers.html")
+    expect marking_rows("plain") == marking_rows("out") and marking_rows("out").size == 30
   })
 }
 

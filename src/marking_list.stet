@@ -3,6 +3,7 @@ import markup
 import ./figures
 import ./layout { Block, column, line, page_width, paragraph, widest }
 import ./puzzles { Puzzle }
+import ./reactions { Table }
 import ./wording { letter }
 
 pub const title = "The Unlabeled Bottles: Answers"
@@ -10,13 +11,14 @@ const padding = 4
 const name_box = Block { width: 140, height: 22 }
 
 // Returns the SVG for each page.
-pub fn draw(liquids: [Text], set: [Puzzle]) -> List<Html> {
-  rows = layout.ruled_rows(cells(liquids, set), padding, min_width: page_width)
+pub fn draw(table: Table, set: [Puzzle]) -> List<Html> {
+  rows = layout.ruled_rows(cells(table.liquids, set), padding, min_width: page_width)
+  column_headings = figures.with_bottles_warning(table, rows[0])
   sections: List<List<Block>> = rows[1..].map(row => [copy row])
-  pages = layout.paginate(heading(rows[0], none), sections, 0)
+  pages = layout.paginate(heading(column_headings, none), sections, 0)
   List.filled_by(pages.size, index => {
     page_number = figures.page_label(index, pages.size)
-    layout.full_page(title, column([heading(rows[0], page_number)] + pages[index], 0))
+    layout.full_page(title, column([heading(column_headings, page_number)] + pages[index], 0))
   })
 }
 

@@ -16,7 +16,7 @@ test "every page has the headings, and each sheet has one whole row with its ans
     (invent(10, 1), 3),
   )
   set = class_set.make(table, 1, size)
-  files = draw(table.liquids, set).map(page => page.xml())
+  files = draw(table, set).map(page => page.xml())
   letters = List.filled_by(table.size(), bottle => model.letter(bottle))
   var listed = List<List<Text>>()
   for index, file in files {
@@ -42,7 +42,7 @@ test "every page warns against sharing bottles exactly if the table has a mark" 
   (text, has_mark) = each((kitchen, false), (marked_kitchen, true))
   table = table_file.parse(text)
   size = each(2, 60)
-  pages = draw(table.liquids, class_set.make(table, 1, size)).map(svg => reading.read(svg.xml()))
+  pages = draw(table, class_set.make(table, 1, size)).map(svg => reading.read(svg.xml()))
   expect (pages.size > 1) == (size == 60)
   for page in pages {
     expect page.words().count(own_bottles) == if has_mark { 1 } else { 0 }
@@ -53,7 +53,7 @@ test "every page warns against sharing bottles exactly if the table has a mark" 
 test "the kitchen's list prints at 9 points or more, however long its numbers are" {
   table = table_file.parse(each(kitchen, marked_kitchen))
   set = class_set.make(table, each(1, 999_999, Int.max_value() - 50), 30)
-  for page in draw(table.liquids, set) {
+  for page in draw(table, set) {
     expect size_of(page.xml()) == (794, 1123)
     for rest in page.text().split_text("font-size='").list()[1..] {
       // A4 is 595 points wide.
@@ -64,7 +64,7 @@ test "the kitchen's list prints at 9 points or more, however long its numbers ar
 
 test "a list that's too wide is shrunk, and no further than it has to be" {
   table = table_file.parse(kitchen.replace("vinegar", "phenolphthalein"))
-  file = draw(table.liquids, class_set.make(table, 1, 2))[0].xml()
+  file = draw(table, class_set.make(table, 1, 2))[0].xml()
   (width, _) = size_of(file)
   expect width > 794
   expect reading.read(file).frames().map(frame => frame.right).max() == width - 40

@@ -1,6 +1,9 @@
 // Phrases that the messages and the pages share, and how the teacher's own words are compared.
 import unicode
 
+// For any table with a mark. Each puzzle has its own answer, so another's bottles may be unsafe.
+pub const bottles_warning = "A sheet is safe only with bottles filled for its own puzzle number."
+
 pub fn tidy(typed: Str) -> Text { unicode.words(typed).join(" ") }
 
 // Words that read the same on paper have the same key, so that a puzzle can't turn on how they were
