@@ -629,3 +629,20 @@ test "class warns that a marked table's sheets can't share their bottles" with s
     expect saved("out/puzzle.svg").count(own_bottles) == 1
   })
 }
+
+test "a warning in quotes is refused until its pair is marked" with scenarios {
+  words = each(`"do not mix"`, `warm "Fumes, DO NOT MIX!"`)
+  with_tool(() => {
+    table = "{juice}\nbleach + vinegar = {words}\n"
+    for command in ["check -", "make - -s 1 -o out", "class - --sheets 30 -o out"] {
+      expect run_command(command, input: table) == CommandResult {
+        exit_code: 2,
+        stderr: "bottles: to keep this mix out of the tubes, add the line unsafe: vinegar + bleach\n",
+      }
+    }
+
+    for name in set_files + ["puzzle.svg", "key.svg"] { expect read_file("out/{name}") is none }
+    expect run_command("make - -s 1 -o out", input: "{table}unsafe: vinegar + bleach").exit_code
+      == 0
+  })
+}
