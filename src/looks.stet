@@ -68,6 +68,12 @@ pub fn Look.is_same_as(self, other: Look) -> Bool {
   @color == other.color and @effects == other.effects and key_of(@note) == key_of(other.note)
 }
 
+// The teacher may think that such a note keeps the mix out of the tubes.
+pub fn Look.is_warning(self) -> Bool {
+  key = key_of(@note)
+  key.contains(key_of("do not mix")) or key.contains(key_of("unsafe"))
+}
+
 // Reads a description such as `pale pink with bubbles "smells sour"`.
 pub fn parse(description: Str) -> Look {
   (unquoted, note) = split_note(description)

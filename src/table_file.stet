@@ -24,6 +24,13 @@ const start_hint = "begin with a line such as \"liquids: vinegar, milk, water\""
 const comment_hint = "a comment needs a line of its own"
 
 pub fn parse(text: Str) -> Table {
+  // A result only warns against a mix that's marked, and so can never be pictured.
+  claim every pair: Pair {
+    if succeeds and result.mix(pair.0, pair.1) is some(look) and result.looks[look].is_warning() {
+      result.is_unsafe(pair.0, pair.1)
+    }
+  }
+
   var draft = Draft {}
   for index, line in text.trim_prefix("\u{feff}").lines() {
     draft.read_line(unicode.trim(line)) catch e {

@@ -254,3 +254,48 @@ test "a marked liquid's name may have a plus, or look like an unsafe line itself
   expect mistakes_in("liquids: a, a + b, b + c, c\nunsafe: a + b + c")
     == "line 2: \"a + b + c\" could be more than one pair, so rename a liquid that has a +"
 }
+
+const warnings: List<Text> = [
+  `"do not mix"`,
+  `red "Fumes. DO  NOT MIX!" foam`,
+  `"donot mix these"`,
+  "“Do\u{a0}not\tmix.”",
+  `"unsafe"`,
+  `no change "very Un safe"`,
+  "\"un\u{ad}sa\u{200b}fe\"",
+  "\"\u{ff35}nsafely\"",
+]
+
+const other_results: List<Text> = [
+  "red",
+  "untested",
+  `"safe"`,
+  `"don't mix"`,
+  `"does not mix"`,
+  `"poisonous fumes"`,
+]
+
+test "just the unmarked pairs that are given a warning are refused, in order" (seed: u32) {
+  var rng = random.new(seed), lines = List<Text>(), missing = List<Text>()
+  results = warnings + other_results
+  fallback = results[rng.below(results.size)]
+  lines.push("otherwise = {fallback}")
+  names = rng.sample(["a", "b", "Cu2+", "unsafe"], 2 + rng.below(3))
+  for (first, second) in reactions.pairs(names.size) {
+    typed = if rng.below(2) == 0 { fallback } else { results[rng.below(results.size)] }
+    if typed != fallback { lines.push("{names[second]} + {names[first]} = {typed}") }
+    mark = "unsafe: {names[first]} + {names[second]}"
+    if rng.below(2) == 0 { lines.push(mark) } else if warnings.has(typed) { missing.push(mark) }
+  }
+
+  rng.shuffle(edit lines)
+  text = "liquids: {names.join(", ")}\n{lines.join("\n")}"
+  advice = missing.map(mark => "to keep this mix out of the tubes, add the line {mark}")
+  expect mistakes_in(text) == if missing.is_empty() { "none" } else { advice.join("; ") }
+  expect mistakes_in("{text}\n{missing.join("\n")}") == "none"
+}
+
+test "a missing result doesn't hide a missing mark" {
+  expect mistakes_in("liquids: a, b, c\na + b = red\nb + c = \"unsafe\"")
+    == "no result is given for a + c; to keep this mix out of the tubes, add the line unsafe: b + c"
+}
