@@ -35,7 +35,11 @@
   though they may change its tubes, or make it need trial and error.
 - An `unsafe:` line names one pair as a result's line does, anywhere after the list of liquids, and may
   be repeated. The pair still needs a result, which may be `untested`. A line with `=` is always a
-  result's line, so a name may begin with "unsafe:". Quoted words, even `"do not mix"`, mark nothing.
+  result's line, so a name may begin with "unsafe:".
+- Quoted words mark nothing. If an unmarked pair's contain "do not mix" or "unsafe", on its own line or from
+  `otherwise`, the table is refused with exit 2, and the `unsafe:` line to add is given for each such pair.
+  They're compared as any quoted words are, so `"Unsafely"` and even `"sun safe"` count. The pairs are in
+  the order of the list of liquids, after any that are reported for having no result.
 - Both of a marked pair's cells in the reference table have "do not mix" in bold, below the result.
   An invented table has no marks.
 - If the table has a mark, "A sheet is safe only with bottles filled for its own puzzle number." is in

@@ -94,6 +94,10 @@ result, from its own line or from `otherwise`, and that may be `untested`.
 **The program knows no chemistry: only the pairs that you mark are treated as unsafe.** A result such
 as `"poisonous fumes"` doesn't mark one.
 
+If an unmarked pair's quoted words contain "do not mix" or "unsafe", in any case or spacing, the table is
+refused, and you're told which line to add. Once the pair is marked, those words are an ordinary result.
+**No other wording is looked for,** so a pair with `"don't mix"` or `"toxic"` may be pictured unless you mark it.
+
 **A sheet is safe only with bottles filled for its own puzzle number,** so a class can't share one row
 of bottles. If your table has a mark, each sheet and each page of the marking list says so, as does `class`.
 

@@ -172,6 +172,16 @@ fn Draft.finish(self) -> Table {
     }
   }
 
+  table = Table(@liquids, seen, @unsafe_pairs)
+  messages += missing_marks(table)
   if not messages.is_empty() { fail Mistakes { messages } }
-  Table(@liquids, seen, @unsafe_pairs)
+  table
+}
+
+// A message for each pair whose result warns against it, though it could be pictured.
+fn missing_marks(table: Table) -> List<Text> {
+  reactions.pairs(table.size())
+    .filter(pair => table.mix(pair.0, pair.1) is some(look) and table.looks[look].is_warning())
+    .filter(pair => not table.is_unsafe(pair.0, pair.1))
+    .map(pair => "to keep this mix out of the tubes, add the line unsafe: {table.pair_name(pair)}")
 }
