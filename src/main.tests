@@ -646,3 +646,37 @@ test "a warning in quotes is refused until its pair is marked" with scenarios {
       == 0
   })
 }
+
+test "a mark isn't lost after a comment with an unusual line break" with scenarios {
+  with_tool(() => {
+    pasted = "{juice}\notherwise = \"unsafe\"\n# careful\runsafe: vinegar + bleach\n"
+    expect run_command("make - -s 1 -o out", input: pasted) == CommandResult {
+      stdout: "Puzzle 1 has 3 bottles and 2 tubes.\nSaved puzzle.svg and key.svg in out\n",
+    }
+
+    table = """
+      liquids: vinegar, ammonia, bleach, juice
+      vinegar + bleach = "chlorine"
+      ammonia + bleach = "chloramine"
+      vinegar + ammonia = warm
+      bleach + juice = yellow
+      otherwise = no change
+      # careful\runsafe: vinegar + bleach
+      # this too\u{2028}unsafe: ammonia + bleach
+      """
+    refusal = run_command("check -", input: table)
+    expect refusal.exit_code == 1 and refusal.stdout == ""
+    expect refusal.stderr.lines()[0]
+      == "bottles: no available test can tell vinegar and ammonia apart"
+  })
+}
+
+test "a line's number counts every kind of break" with scenarios {
+  with_tool(() => {
+    table = "# one\r\n# two\rliquids: vinegar, bleach, juice\u{b}vinegar + juice = pink\u{c}"
+      + "bleach + juice = yellow\u{85}# six\u{2028}otherwise = \"fumes\"\u{2029}"
+      + "unsafe: vinegar + blech\n"
+    refusal = run_command("check -", input: table)
+    expect refusal.exit_code == 2 and refusal.stderr.starts_with("bottles: line 8: ")
+  })
+}
