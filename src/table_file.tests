@@ -299,3 +299,44 @@ test "a missing result doesn't hide a missing mark" {
   expect mistakes_in("liquids: a, b, c\na + b = red\nb + c = \"unsafe\"")
     == "no result is given for a + c; to keep this mix out of the tubes, add the line unsafe: b + c"
 }
+
+const line_breaks: List<Text> = [
+  "\n",
+  "\r",
+  "\r\n",
+  "\u{b}",
+  "\u{c}",
+  "\u{85}",
+  "\u{2028}",
+  "\u{2029}",
+]
+
+test "every line is read and counted, however each one ends" (seed: u32) {
+  var rng = random.new(seed)
+  var lines: List<Text> = [
+    "# careful",
+    "#",
+    "",
+    "",
+    " ",
+    "unsafe: a + b",
+    "unsafe: c + b",
+    `a + b = red "thé…"`,
+    "c + a = untested",
+    "otherwise = foam",
+  ]
+  rng.shuffle(edit lines)
+  var text = ""
+  for line in ["# Mine", "liquids: a, b, c"] + lines {
+    text += line
+
+    // After an empty line, these two would make a single break.
+    endings = line_breaks.filter(ending => not (text.ends_with("\r") and ending == "\n"))
+    text += endings[rng.below(endings.size)]
+  }
+
+  expect mistakes_in(text) == "none"
+  expect marked_in(parse(text)) == [(0, 1), (1, 2)]
+  expect captions(parse(text)) == `red, "thé…"; ?; foam`
+  expect mistakes_in("{text}a + a = red") == "line 13: a mix needs two different liquids"
+}
