@@ -25,6 +25,7 @@
     that fits its tubes.
 13. No tube on any sheet or key mixes two bottles that hold a pair I marked unsafe.
 14. Every sheet says "do not mix" for each pair that I marked, and for no other.
+15. Every pair that I mark on a line of its own is kept out of the tubes, however my lines end.
 
 ## Other rules
 - An available test is a mix of two different liquids whose result the table gives, and that isn't

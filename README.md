@@ -60,6 +60,9 @@ Don't use `make --liquids 8 --seed 6`, which would invent another table.
 A comment needs a line of its own, so a name in which `#` stands as a word by itself is refused. A
 name such as `indicator #2` is allowed, and so is any `#` in a quoted note.
 
+A line ends at a line feed, a carriage return or both together, a vertical tab, a form feed, U+0085, U+2028
+or U+2029, even in a comment or between quotes. The line numbers in messages count them all.
+
 Give each pair once, in either order, or let `otherwise` cover the rest. A pair that's `untested` is
 never mixed in the puzzle. A result is `no change`, or any of these together:
 

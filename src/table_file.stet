@@ -32,13 +32,22 @@ pub fn parse(text: Str) -> Table {
   }
 
   var draft = Draft {}
-  for index, line in text.trim_prefix("\u{feff}").lines() {
+  for index, line in lines_of(text.trim_prefix("\u{feff}")) {
     draft.read_line(unicode.trim(line)) catch e {
       fail Mistakes { messages: ["line {index + 1}: {e.message}"] }
     }
   }
 
   draft.finish()
+}
+
+// Pasted text may have any of Unicode's line breaks, and `Str.lines` only knows two.
+fn lines_of(text: Str) -> List<Str> {
+  text.split_text("\r\n").list().flat_map(part => unicode.split_where(part, is_line_break))
+}
+
+fn is_line_break(character: Char) -> Bool {
+  character is '\n' | '\u{b}' | '\u{c}' | '\r' | '\u{85}' | '\u{2028}' | '\u{2029}'
 }
 
 pub fn format(table: Table) -> Text {
