@@ -42,7 +42,10 @@ test "quoted words that can't be drawn with the rest are kept as they were typed
 }
 
 expect parse(`no change "warm"`) == parse("warm")
-expect parse(`red "pale"`) == parse("pale red")
+expect parse(`red "pale"`).caption() == `red, "pale"`
+expect parse(`blue glows "light"`).caption() == `blue, glows, "light"`
+expect not parse(`blue "light"`).is_same_as(parse("pale blue"))
+expect parse(`"light" blue`) == parse("pale blue")
 
 test "what can't be drawn faithfully is refused" {
   expect parse(" ") fails :empty

@@ -680,3 +680,16 @@ test "a line's number counts every kind of break" with scenarios {
     expect refusal.exit_code == 2 and refusal.stderr.starts_with("bottles: line 8: ")
   })
 }
+
+test "a quoted shade after a color doesn't make two results the same" with scenarios {
+  with_tool(() => {
+    table = """
+      liquids: luminol, tonic, peroxide
+      luminol + peroxide = blue glows "light"
+      tonic + peroxide = "light" blue glows
+      luminol + tonic = no change
+      """
+    expect run_command("check -", input: table)
+      == CommandResult { stdout: "All 3 liquids can be told apart.\n" }
+  })
+}
