@@ -1,3 +1,5 @@
+import random
+
 expect parse("no change") == Look {}
 expect parse("Nothing").caption() == "no change"
 expect parse("turns light grey and fizzes").caption() == "pale gray, bubbles"
@@ -46,6 +48,25 @@ expect parse(`red "pale"`).caption() == `red, "pale"`
 expect parse(`blue glows "light"`).caption() == `blue, glows, "light"`
 expect not parse(`blue "light"`).is_same_as(parse("pale blue"))
 expect parse(`"light" blue`) == parse("pale blue")
+
+test "a quoted shade is read as it would be without quotes, or else stays a note" (seed: u32) {
+  var rng = random.new(seed)
+  shade = each("pale", "Light", "dark", "deep")
+  others = rng.sample(["glows", "fizzes", "and", "turns", ",", "slowly"], rng.below(4))
+  var words: List<Str> = [shade, ["blue", "RED", "grey"][rng.below(3)]] + others
+  rng.shuffle(edit words)
+  for from in 0..words.size {
+    for to in from + 1..=words.size {
+      (before, after) = (words[..from].join(" "), words[to..].join(" "))
+      note = words[from..to].join(" ")
+      if not note.contains(shade) or "{before} {after}".contains("slowly") { continue }
+
+      outside = parse("{before} {after}") catch :empty { Look {} }
+      expected = parse(words.join(" ")) catch _ { Look { ..outside, note } }
+      expect parse("{before} \"{note}\" {after}") == expected
+    }
+  }
+}
 
 test "what can't be drawn faithfully is refused" {
   expect parse(" ") fails :empty
