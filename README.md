@@ -71,7 +71,8 @@ never mixed in the puzzle. A result is `no change`, or any of these together:
 - **Effects:** colorless, cloudy, bubbles, foam, clumps, sediment, crystals, layers, gel, glows, warm
   and cold.
 - **Your own words** in double quotes, which are printed but not drawn. If the result could be drawn
-  without the quotes, they're ignored, so `pink "fizzes"` is `pink, bubbles`.
+  without the quotes, they're ignored, so `pink "fizzes"` is `pink, bubbles`. A shade in quotes only joins
+  a color that comes straight after it, so `"light" blue` is pale blue, but `blue glows "light"` is plain blue.
 
 Word one result in one way. `"pops"` and `"popping"` count as different results, and so do
 `colorless` and `no change`, so a puzzle may depend on telling them apart.

@@ -76,18 +76,33 @@ pub fn Look.is_warning(self) -> Bool {
 
 // Reads a description such as `pale pink with bubbles "smells sour"`.
 pub fn parse(description: Str) -> Look {
-  (unquoted, note) = split_note(description)
+  (before, note, after) = split_note(description)
+  unquoted = "{before} {after}"
   if note.is_empty() { return parse_drawable(unquoted) }
   drawn = parse_drawable(unquoted) catch :empty { Look {} }
+  if ends_with_loose_shade(note, after) { return Look { ..drawn, note } }
 
   // Quotes alone mustn't make a different result, so the words in them are drawn if they can be.
   outside = if drawn == Look {} { "" } else { drawn.caption() }
   parse_drawable("{plainly(note)} {outside}") catch _ { Look { ..drawn, note } }
 }
 
-fn parse_drawable(description: Str) -> Look {
+// In quotes or not, a shade only joins a color that comes straight after it.
+fn ends_with_loose_shade(note: Str, after: Str) -> Bool {
+  is_color_next = words_in(after).first() is some(next) and hue_named(next) is not none
+  words_in(plainly(note)).last() is some(last)
+    and shade_named(last) is not none
+    and not is_color_next
+}
+
+// In lower case, without commas or filler words.
+fn words_in(description: Str) -> List<Text> {
   lowered = unicode.lower(description).replace(",", " ")
-  words = unicode.words(lowered).filter(word => not filler_words.has(word))
+  unicode.words(lowered).filter(word => not filler_words.has(word)).map(word => Text(word))
+}
+
+fn parse_drawable(description: Str) -> Look {
+  words = words_in(description)
   if words.is_empty() { fail Problem.empty }
   if unchanged.has(words.join(" ")) { return Look {} }
 
@@ -111,12 +126,12 @@ fn parse_drawable(description: Str) -> Look {
   Look { color, effects: Effect.all.filter(effect => effects.has(effect)) }
 }
 
-// Returns the text outside the quotes, and the text inside them.
-fn split_note(description: Str) -> (Text, Text) {
+// Returns the text before the quotes, inside them and after them.
+fn split_note(description: Str) -> (Text, Text, Text) {
   straight = description.replace("“", "\"").replace("”", "\"")
   match straight.split('"').list() {
-    [all] => (all, "")
-    [before, note, after] => ("{before} {after}", tidy(note))
+    [all] => (all, "", "")
+    [before, note, after] => (before, tidy(note), after)
     else => fail Problem.bad_quotes
   }
 }
