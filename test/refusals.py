@@ -29,3 +29,25 @@ done = subprocess.run(command, input=table, text=True, capture_output=True, time
 pairs = [f"{first} + {second}" for first, second in itertools.combinations(names, 2)]
 assert done.returncode == 1
 assert done.stderr.splitlines()[1] == f"bottles: it may help to test {', '.join(pairs)}"
+
+# Three families, where most pairs are untested or marked.
+plain = ["water", "salt water", "sugar water", "starch water", "epsom salt water", "glycerin"]
+acids = ["vinegar", "lemon juice", "lime juice", "orange juice", "citric acid", "cream of tartar",
+         "pickle juice", "apple juice"]
+kitchen = [f"{acid} + baking soda water = bubbles" for acid in acids]
+kitchen += [f"{other} + {acid} = untested" for acid in acids for other in plain]
+
+a_names, b_names = [f"a{n}" for n in range(1, 6)], [f"b{n}" for n in range(1, 8)]
+cleaners = [f"{b} + c1 = bubbles" for b in b_names]
+cleaners += [f"unsafe: {b} + {other}" for b in b_names for other in a_names + ["c1"]]
+
+for first, second, last, lines in (plain, acids, "baking soda water", kitchen), (a_names, b_names, "c1", cleaners):
+    table = "\n".join([f"liquids: {', '.join(first + second)}, {last}", *lines, "otherwise = no change"])
+    for arguments in "check -", "make - -s 1 -o out", "class - --sheets 100 -o out":
+        command = [os.environ["PROGRAM"], *arguments.split()]
+        done = subprocess.run(command, input=table, text=True, capture_output=True, timeout=10)
+        assert (done.returncode, done.stdout) == (1, "")
+        assert done.stderr.splitlines()[:2] == [
+            f"bottles: no available test can tell {', '.join(first)} and {last} apart",
+            f"bottles: no available test can tell {', '.join(second[:-1])} and {second[-1]} apart",
+        ]
