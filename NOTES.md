@@ -69,7 +69,8 @@
 - Invented liquids have fantasy names, and there are 3 to 16 of them. A teacher's table may have any
   number from 3 up, and the bottle after Z is AA.
 - There's no limit on a table's size. The pupils' sheet is always one page, and a large table may be
-  slow.
+  slow. But `check`, `make` and `class` refuse within ten seconds any table of up to 16 liquids that fall
+  into two or three families, where a family's members have the same results and marks.
 - The key has the shelf of answers on its first page, and then the panels in order, as many to an A4
   page as fit, with none split. A page is shrunk only as far as the shelf or one of its panels needs,
   and the room that this gains is used for more panels.

@@ -87,6 +87,11 @@ took 25, and 20 hadn't finished in two minutes. Refusing 22 liquids with half th
 took 80 seconds. A set takes as long as making each of its sheets: 100 sheets of 16 invented liquids
 took 16 seconds, and their keys fill 65 MB.
 
+Up to 16 liquids are refused within ten seconds if they fall into two or three families, where a family's
+members have the same results and marks. The slowest such table that we found took 0.4 seconds. Other
+large tables may take minutes to accept or refuse, with nothing printed, above all if many of their pairs
+are untested or unsafe.
+
 ## Marking a pair as unsafe
 
     unsafe: vinegar + bleach
@@ -148,8 +153,7 @@ It's proved that the check ensures all this, and that no puzzle can skip it.
 **Only tested:**
 - That a puzzle is found for every table without lookalikes, and has no spare tube. These tests
   compare with a solver that tries every labeling, on up to six liquids.
-- That two large families of lookalikes, 8 acids and 10 bases, are reported promptly. Some other tables
-  with untested or unsafe pairs take minutes to refuse, even with only 13 liquids.
+- That tables of two or three families are refused within ten seconds, on 300 with 13 to 16 liquids.
 - The sheet, which is read back by where things are on the page. Its words alone lead to the one
   answer, each picture is the one for its caption, and its grid and labels are blank. It says
   "do not mix" in bold in both cells of each marked pair, and nowhere else.

@@ -7,6 +7,7 @@ import ./deduction { Cell, Grid }
 import ./labelings { Tube, fits }
 import ./reactions { Pair, Table }
 import ./search
+import ./symmetry
 
 // The names in each of the table's `groups`, and of the untested pairs that may tell them apart.
 pub data Found {
@@ -146,12 +147,24 @@ fn group_leaders(table: Table) -> List<Int> {
   // would slow down some tables that have no marks.
   if table.has_unsafe_pairs() { grid = search.without_hopeless(table, tubes, grid) }
   for bottle in 0..table.size() {
+    invariant every labeling: List<Int> {
+      if fits(table, tubes, labeling) { grid.allows(labeling) }
+    }
+
     for liquid in 0..table.size() {
       invariant is_grouped(table, leaders, (bottle, liquid))
+      invariant every labeling: List<Int> {
+        if fits(table, tubes, labeling) { grid.allows(labeling) }
+      }
 
       if leaders[bottle] == leaders[liquid] { continue }
-      mix_up = search.find(table, tubes, search.assuming(grid, Cell { bottle, liquid }))
-      if mix_up is none { continue }
+      guess = Cell { bottle, liquid }
+      mix_up = search.find(table, tubes, search.assuming(grid, guess))
+      if mix_up is none {
+        grid = symmetry.without_twins(table, tubes, grid, guess)
+        continue
+      }
+
       prove if mix_up is some(found) { found[bottle] == liquid }
       prove can_pass_for(table, bottle, liquid)
       leaders = merged(leaders, leaders[bottle], leaders[liquid])

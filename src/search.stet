@@ -2,6 +2,7 @@
 import ./deduction { Cell, Grid, is_true }
 import ./labelings { Tube, fits, is_labeling }
 import ./reactions { Table }
+import ./symmetry { without_twins }
 
 // Returns a labeling that fits the tubes and that the grid allows, or none only if there isn't one.
 pub fn find(table: Table, tubes: [Tube], start: Grid) -> List<Int>? {
@@ -14,7 +15,8 @@ pub fn find(table: Table, tubes: [Tube], start: Grid) -> List<Int>? {
   _ = grid.deduce(table, tubes)
   if is_dead_end(grid, table.size()) or is_overbooked(grid, table.size()) { return none }
   if next_guess(grid, table.size()) is some(guess) {
-    return find(table, tubes, assuming(grid, guess)) else find(table, tubes, without(grid, guess))
+    return find(table, tubes, assuming(grid, guess))
+      else find(table, tubes, without_twins(table, tubes, grid, guess))
   }
 
   settled = List.filled_by(table.size(), bottle => grid.of_bottle(bottle)[0].liquid)
@@ -60,7 +62,7 @@ pub fn without_hopeless(table: Table, tubes: [Tube], start: Grid) -> Grid {
     var tried = assuming(grid, cell)
     _ = tried.deduce(table, tubes)
     if is_dead_end(tried, table.size()) or is_overbooked(tried, table.size()) {
-      grid = without(grid, cell)
+      grid = without_twins(table, tubes, grid, cell)
     }
   }
 
