@@ -147,10 +147,6 @@ fn group_leaders(table: Table) -> List<Int> {
   // would slow down some tables that have no marks.
   if table.has_unsafe_pairs() { grid = search.without_hopeless(table, tubes, grid) }
   for bottle in 0..table.size() {
-    invariant every labeling: List<Int> {
-      if fits(table, tubes, labeling) { grid.allows(labeling) }
-    }
-
     for liquid in 0..table.size() {
       invariant is_grouped(table, leaders, (bottle, liquid))
       invariant every labeling: List<Int> {

@@ -99,15 +99,9 @@ proof fn twin_bottle_is_wrong(
   require is_wrong(table, tubes, grid, wrong), solves(table, tubes, grid, labeling)
   claim labeling[twin] != wrong.liquid
 
-  pair = (wrong.bottle, twin)
   other =
     labeling.with_item_at(twin, labeling[wrong.bottle]).with_item_at(wrong.bottle, labeling[twin])
-  prove every bottle in 0..table.size() { other[bottle] == labeling[swapped(bottle, pair)] }
-  prove labelings.is_labeling(other, table.size())
-  prove grid.allows(other)
   prove every tube in tubes { labelings.explains(table, other, tube) }
-  prove solves(table, tubes, grid, other)
-  prove not is_true(wrong, other)
 }
 
 // A solution with the twin liquid in the bottle would still be one with the two liquids swapped.
@@ -132,9 +126,5 @@ proof fn twin_liquid_is_wrong(
     }
   }
 
-  prove labelings.is_labeling(other, table.size())
-  prove grid.allows(other)
-  prove every tube in tubes { labelings.explains(table, other, tube) }
   prove solves(table, tubes, grid, other)
-  prove not is_true(wrong, other)
 }
