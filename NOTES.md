@@ -1,10 +1,7 @@
 # Notes
 
 ## Open questions
-- If only unsafe mixes could tell some liquids apart, should the table be refused? It is, as for any
-  lookalikes, since a puzzle would need an unsafe tube, a second answer or the mark as a clue.
-- Should a refusal name an untested pair that's marked unsafe? It does, by rule 9, since a result in the
-  table can help even if it's never a tube. It then says not to mix that pair.
+None.
 
 ## Rules that must always hold
 1. Every tube shows what my table says for the two liquids that are really in those bottles.
@@ -31,6 +28,7 @@
 - An available test is a mix of two different liquids whose result the table gives, and that isn't
   marked unsafe. Only those count as tests in rule 3. An untested pair is never pictured, and it might
   look like anything, so it rules nothing out. What a liquid looks like by itself is never a clue.
+- A table that only unsafe mixes could solve is refused, as for any lookalikes.
 - An unsafe mark isn't a clue. The key reasons from that pair's result as from any other, and the tubes
   leave one labeling even for a pupil who ignores the marks. Marks never change a number's answer,
   though they may change its tubes, or make it need trial and error.

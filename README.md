@@ -14,6 +14,9 @@ in the folder. Print them from a browser.
     tmp/bottles check tmp/table.txt                            # can its liquids be told apart?
 
 All the pages show the puzzle's number. Give that as `--seed`, with the same table, to get them again.
+**A puzzle's number holds only for the unedited table.** Even reordering the liquids changes its answer,
+and no page shows which table it came from, so make all the pages again after any edit.
+
 If no test could tell some liquids apart, the command names them, saves nothing and exits with 1.
 It also names any untested pairs that it may help to test. Any other mistake exits with 2, and so
 does output that can't be written.
@@ -74,6 +77,9 @@ never mixed in the puzzle. A result is `no change`, or any of these together:
   without the quotes, they're ignored, so `pink "fizzes"` is `pink, bubbles`. A shade in quotes only joins
   a color that comes straight after it, so `"light" blue` is pale blue, but `blue glows "light"` is plain blue.
 
+Since `gas` is another word for bubbles, `"green gas"` is drawn as a green liquid with bubbles.
+`"green fumes"` isn't drawn, and is printed as you wrote it.
+
 Word one result in one way. `"pops"` and `"popping"` count as different results, and so do
 `colorless` and `no change`, so a puzzle may depend on telling them apart.
 
@@ -133,7 +139,9 @@ It's proved that the check ensures all this, and that no puzzle can skip it.
 **Proved,** for tables of any size:
 - Each pair gets the result on its own line, or else the one on the `otherwise` line. Just the pairs on
   `unsafe:` lines are marked. The order of mixing makes no difference to either.
-- Two results count as the same exactly when their color, effects and quoted words match.
+- A table is only accepted if each pair whose result counts as a warning is marked. That just "do not mix"
+  and "unsafe" count, and which pairs a refusal names, are only tested.
+ when their color, effects and quoted words match.
 - A table is refused for lookalikes exactly when some wrong labeling would pass every available test.
   A test is available if the mix has a known result and isn't marked unsafe. That `check` refuses the
   same tables as `make` and `class` is only tested.
@@ -156,7 +164,9 @@ It's proved that the check ensures all this, and that no puzzle can skip it.
 - That tables of two or three families are refused within ten seconds, on 300 with 13 to 16 liquids.
 - The sheet, which is read back by where things are on the page. Its words alone lead to the one
   answer, each picture is the one for its caption, and its grid and labels are blank. It says
-  "do not mix" in bold in both cells of each marked pair, and nowhere else.
+  "do not mix" in bold in both cells of each marked pair, and of no other pair.
+- That each sheet and each page of the marking list warns against other bottles exactly if there's a mark.
+- That no line is lost however it ends, and when a shade in quotes joins a color.
 - That marks don't change a puzzle's answer, and that the key never reasons from them.
 - The key, which is read back in the same way, on up to ten liquids. That covers each label, tube and
   mark, and that each sentence follows from the tubes so far. One key of 28 bottles has its labels

@@ -142,9 +142,9 @@ fn group_leaders(table: Table) -> List<Int> {
   var grid = Grid(table.size()), leaders = List.filled_by(table.size(), liquid => Int(liquid))
   _ = grid.deduce(table, tubes)
 
-  // If every mix of two families is unsafe, no tube links them. A search would then try each order
-  // of the smaller family before it saw that the larger one had no room. This prevents that, but it
-  // would slow down some tables that have no marks.
+  // If every mix of two families is unsafe, no tube links them. Unless the smaller family's members
+  // are twins, a search would try each order of them before it saw that the larger one had no room.
+  // This prevents that, but it would slow down some tables that have no marks.
   if table.has_unsafe_pairs() { grid = search.without_hopeless(table, tubes, grid) }
   for bottle in 0..table.size() {
     for liquid in 0..table.size() {
