@@ -6,7 +6,7 @@ fn numbers(table: Table, first: Seed, size: SheetCount) -> List<Int> {
 }
 
 test "four liquids give 24 sheets a different answer each" {
-  set = make(model.kitchen(), 1, 24)
+  set = make(model.four_liquids(), 1, 24)
   expect Set.of(set.map(puzzle => puzzle.answer)).size == 24
   expect set.map(puzzle => Int(puzzle.seed)) == [
     1, 4, 8, 13, 18, 24, 26, 29, 30, 31, 35, 49, 60, 64, 65, 77, 111, 117, 119, 144, 152, 171, 193,
@@ -15,7 +15,7 @@ test "four liquids give 24 sheets a different answer each" {
 }
 
 test "the numbers go on at 0 after the largest" {
-  expect numbers(model.kitchen(), Int.max_value(), 3) == [Int.max_value(), 1, 4]
+  expect numbers(model.four_liquids(), Int.max_value(), 3) == [Int.max_value(), 1, 4]
 }
 
 // The rule done slowly, with a list of all the unused answers.

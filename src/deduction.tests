@@ -5,7 +5,7 @@ fn Grid.left(self) -> Text {
 }
 
 test "a result that only one pair gives keeps that pair out of the other bottles" {
-  table = model.kitchen()
+  table = model.four_liquids()
   var grid = Grid(4)
   steps = grid.deduce(table, [model.tube(table, (2, 3), (0, 1))])
   expect grid.left() == "[[2, 3], [2, 3], [0, 1], [0, 1]]"
@@ -13,7 +13,7 @@ test "a result that only one pair gives keeps that pair out of the other bottles
 }
 
 test "two tubes that share a bottle identify all four" {
-  table = model.kitchen()
+  table = model.four_liquids()
   var grid = Grid(4)
   _ = grid.deduce(table, [model.tube(table, (2, 3), (0, 1)), model.tube(table, (0, 3), (2, 1))])
   expect grid.left() == "[[2], [3], [0], [1]]"

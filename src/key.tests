@@ -90,7 +90,7 @@ test "each panel pictures its own tube" {
 }
 
 test "only an identified liquid gets a ring, and what's still possible is left blank" {
-  meanings = reading.read(draw(puzzles.make(model.kitchen(), 1))[0].xml()).meanings()
+  meanings = reading.read(draw(puzzles.make(model.four_liquids(), 1))[0].xml()).meanings()
   expect meanings.size == 4
   for shapes, meaning in meanings {
     expect shapes.any(shape => shape.starts_with("circle ")) == (meaning == "identified")

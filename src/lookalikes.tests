@@ -6,7 +6,7 @@ fn groups_in(liquids: Str, lines: Str) -> Text {
   "{groups(table_file.parse("liquids: {liquids}\n{lines}\notherwise = no change"))}"
 }
 
-expect groups(model.kitchen()).is_empty()
+expect groups(model.four_liquids()).is_empty()
 
 test "liquids that react alike" {
   expect groups_in("a, b", "a + b = red") == "[[0, 1]]"

@@ -1,9 +1,8 @@
 // These run the real main on a simulated machine.
 import file_details
 import server/scenarios { CommandResult, read_file, run_command, write_file }
+import ./model { kitchen }
 import ./reading { own_bottles }
-
-const kitchen: Str = embed "../examples/kitchen.txt"
 
 const twins = """
   liquids: vinegar, lemon juice, soda, water, salt water
@@ -398,8 +397,7 @@ test "a set has the pages that make draws, from the table that its first number 
     expect reading.pages_in(saved("out/sheets.html")) == sheets
     expect reading.pages_in(saved("out/keys.html")) == keys and keys.size > 3
 
-    rows = reading.read(saved("out/answers.html")).ruled("Puzzle")[1..]
-    expect rows.map(cells => cells[0].words()) == ["3", "4", "6"]
+    expect reading.marking_rows_in(saved("out/answers.html")).map(row => row[0]) == ["3", "4", "6"]
 
     // The rest of the pupils' file is the same for any set, so no answer can be hidden there.
     expect saved("out/sheets.html").cut_text("<section>").0
@@ -529,12 +527,6 @@ test "make and check accept a table with unsafe pairs" with scenarios {
   })
 }
 
-fn marking_rows(folder: Str) -> List<List<Text>> {
-  reading.pages_in(saved("{folder}/answers.html")).flat_map(page => {
-    reading.read(page).ruled("Puzzle")[1..].map(cells => cells.map(cell => cell.words()))
-  })
-}
-
 test "no sheet or key of a set pictures an unsafe mix" with scenarios {
   with_tool(() => {
     write_file("cleaners.txt", cleaners)
@@ -551,7 +543,8 @@ test "no sheet or key of a set pictures an unsafe mix" with scenarios {
     unmarked = cleaners.replace("unsafe:", "#")
     expect run_command("class - --sheets 30 -s 1 -o plain", input: unmarked).exit_code == 0
     expect saved("plain/keys.html").contains("fumes")
-    expect marking_rows("plain") == marking_rows("out") and marking_rows("out").size == 30
+    rows = reading.marking_rows_in(saved("out/answers.html"))
+    expect reading.marking_rows_in(saved("plain/answers.html")) == rows and rows.size == 30
   })
 }
 

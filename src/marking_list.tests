@@ -1,10 +1,9 @@
 import ./class_set
 import ./invention { invent }
-import ./model
+import ./model { kitchen }
 import ./reading { own_bottles, size_of }
 import ./table_file
 
-const kitchen: Str = embed "../examples/kitchen.txt"
 const marked_kitchen = "{kitchen}unsafe: vinegar + milk"
 
 test "every page has the headings, and each sheet has one whole row with its answer" {
@@ -21,9 +20,9 @@ test "every page has the headings, and each sheet has one whole row with its ans
   var listed = List<List<Text>>()
   for index, file in files {
     page = reading.read(file)
-    rows = page.ruled("Puzzle").map(row => row.map(cell => cell.words()))
-    expect rows.size > 1 and rows[0] == ["Puzzle", "Name"] + letters
-    listed.extend(rows[1..])
+    list = page.marking_list()
+    expect list.rows.size > 0 and list.headings == ["Puzzle", "Name"] + letters
+    listed.extend(list.rows)
 
     (width, height) = size_of(file)
     expect height == width * 1123 / 794

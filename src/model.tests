@@ -64,13 +64,17 @@ pub fn for_each_sample<E>(check_one: fn(Sample) fails E) {
   }
 }
 
-// Runs the test on the puzzles that those tables give, and on some with 7 to 10 liquids.
-pub fn for_each_puzzle<E>(check_one: fn(Puzzle) fails E) {
+// Runs the test on each of those samples that gives a puzzle, and skips the ones with lookalikes.
+pub fn for_each_small_puzzle<E>(check_one: fn(Sample, Puzzle) fails E) {
   for_each_sample(sample => {
     puzzle = puzzles.make(sample.table(), sample.seed) catch _ { return }
-    check_one(puzzle)
+    check_one(sample, puzzle)
   })
+}
 
+// Runs the test on those puzzles, and on some with 7 to 10 liquids.
+pub fn for_each_puzzle<E>(check_one: fn(Puzzle) fails E) {
+  for_each_small_puzzle((_, puzzle) => check_one(puzzle))
   for seed in 0..10 {
     sample = Sample {
       seed: u32(seed),
@@ -107,7 +111,11 @@ pub fn solutions(table: Table, tubes: [Tube]) -> List<List<Int>> {
   }))
 }
 
-pub fn kitchen() -> Table {
+// The text of the example in README.md, which has six liquids.
+pub const kitchen: Str = embed "../examples/kitchen.txt"
+
+// A table that's small enough to solve by hand.
+pub fn four_liquids() -> Table {
   table_file.parse("""
     liquids: vinegar, soda, cabbage, water
     vinegar + soda = bubbles

@@ -5,14 +5,14 @@ import ./reading
 test "a conclusion names what's left or what's lost, whichever is shorter" {
   var grid = Grid(4)
   crossed = [(0, 0), (0, 1), (0, 3), (1, 2), (1, 3), (2, 2), (3, 2)]
-  expect conclude(model.kitchen(), edit grid, crossed.map(((bottle, liquid)) => Cell {
+  expect conclude(model.four_liquids(), edit grid, crossed.map(((bottle, liquid)) => Cell {
     bottle,
     liquid,
   })) == "So A is cabbage; B can only be vinegar or soda; C and D can't be cabbage."
 }
 
 test "each kind of reason" {
-  puzzle = puzzles.make(model.kitchen(), 1)
+  puzzle = puzzles.make(model.four_liquids(), 1)
   cell = Cell { bottle: 1, liquid: 0 }
   expect state_reason(puzzle, :last_liquid(cell)) == "We know that B is vinegar."
   expect state_reason(puzzle, :last_bottle(cell)) == "Only B is left for vinegar."
@@ -24,8 +24,7 @@ test "each kind of reason" {
 }
 
 test "the words identify each bottle, and never as the wrong liquid" {
-  model.for_each_sample(sample => {
-    puzzle = puzzles.make(sample.table(), sample.seed) catch _ { return }
+  model.for_each_small_puzzle((sample, puzzle) => {
     var before = Grid(sample.count), said = ""
     for stage in walkthrough.stages(puzzle) {
       said.add(explain(puzzle, before, stage).join(" "))
@@ -40,7 +39,7 @@ test "the words identify each bottle, and never as the wrong liquid" {
 }
 
 test "up to five mixes are listed and more are counted, each once whichever way round it is" {
-  puzzle = puzzles.make(model.kitchen(), 1)
+  puzzle = puzzles.make(model.four_liquids(), 1)
   six = reactions.pairs(4) + reactions.pairs(4).map(((first, second)) => (second, first))
   five = six.filter(pair => pair != (2, 3) and pair != (3, 2))
   expect state_mixes(puzzle, puzzle.tubes[0], six).ends_with(" only 6 mixes could do that.")

@@ -19,9 +19,8 @@ test "a table is refused if all its tests leave doubt, and otherwise gives one a
 
 test "no tube is spare, and trial and error is a last resort" {
   var methods = Set<selection.Method>()
-  model.for_each_sample(sample => {
+  model.for_each_small_puzzle((sample, puzzle) => {
     table = sample.table()
-    puzzle = make(table, sample.seed) catch _ { return }
     method = selection.method_for(table, puzzle.tubes)
     methods.add(method)
     expect method == selection.method_for(table, labelings.all_tubes(table, puzzle.answer))
@@ -38,7 +37,7 @@ test "no tube is spare, and trial and error is a last resort" {
 }
 
 test "a seed repeats its puzzle, and the seeds reach every shuffle" {
-  table = model.kitchen()
+  table = model.four_liquids()
   var answers = Set<List<Int>>()
   for seed in 0..150 {
     puzzle = make(table, seed)
@@ -51,9 +50,8 @@ test "a seed repeats its puzzle, and the seeds reach every shuffle" {
 }
 
 test "marks don't change the answer, and aren't needed to find it" {
-  model.for_each_sample(sample => {
+  model.for_each_small_puzzle((sample, puzzle) => {
     if not sample.has_unsafe { return }
-    puzzle = make(sample.table(), sample.seed) catch _ { return }
     unmarked = model.Sample { ..sample, has_unsafe: false }.table()
     expect make(unmarked, sample.seed).answer == puzzle.answer
     expect model.solutions(unmarked, puzzle.tubes) == [puzzle.answer]

@@ -105,6 +105,19 @@ pub fn Area.ruled(self, corner: Str) -> List<List<Area>> {
   rows
 }
 
+// The words in each cell of one page of a marking list.
+pub data MarkingList { headings: List<Text>, rows: List<List<Text>> }
+
+pub fn Area.marking_list(self) -> MarkingList {
+  rows = @ruled("Puzzle").map(cells => cells.map(cell => cell.words()))
+  MarkingList { headings: rows[0], rows: rows[1..] }
+}
+
+// The sheets' rows, from every page of a marking list's booklet.
+pub fn marking_rows_in(html: Str) -> List<List<Text>> {
+  pages_in(html).flat_map(page => read(page).marking_list().rows)
+}
+
 // What's in the grid's cells, by the letter above each and the name beside it.
 pub fn Area.identity_grid(self) -> Map<(Text, Text), Area> {
   rows = @ruled("Bottle")

@@ -42,11 +42,12 @@ fn tubes_on(page: Area, table: Table) -> List<Tube> {
   tubes
 }
 
+fn sheet_of(puzzle: puzzles.Puzzle) -> Area {
+  reading.read(draw(puzzle.table, puzzle.tubes, puzzle.seed).xml())
+}
+
 fn for_each_sheet<E>(check_one: fn(puzzles.Puzzle, Area) fails E) {
-  model.for_each_sample(sample => {
-    puzzle = puzzles.make(sample.table(), sample.seed) catch _ { return }
-    check_one(puzzle, reading.read(draw(puzzle.table, puzzle.tubes, puzzle.seed).xml()))
-  })
+  model.for_each_small_puzzle((_, puzzle) => check_one(puzzle, sheet_of(puzzle)))
 }
 
 test "the printed words alone lead to the answer, and to no other" {
@@ -78,9 +79,8 @@ test "every picture is the one for its caption" {
 }
 
 test "both cells of each marked pair end with a bold warning, and there's no other" {
-  model.for_each_sample(sample => {
-    puzzle = puzzles.make(sample.table(), sample.seed) catch _ { return }
-    page = reading.read(draw(puzzle.table, puzzle.tubes, puzzle.seed).xml())
+  model.for_each_small_puzzle((sample, puzzle) => {
+    page = sheet_of(puzzle)
     var warning_count = 0
     for first, cells in page.ruled("+")[1..] {
       for second, cell in cells[1..] {
@@ -121,7 +121,7 @@ test "the grid and the labels are blank, and the bottles differ only by their le
 
 test "the shuffle changes nothing on the sheet but its tubes" {
   [one, other] = [0, each(1..20)].map(seed => {
-    puzzle = puzzles.make(model.kitchen(), seed)
+    puzzle = puzzles.make(model.four_liquids(), seed)
     page = reading.read(draw(puzzle.table, puzzle.tubes, 0).xml())
     rack = page.sections()[1]
     page.only(element => not rack.elements.has(element))
