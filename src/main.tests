@@ -4,41 +4,55 @@ import server/scenarios { CommandResult, read_file, run_command, write_file }
 import ./model { kitchen }
 import ./reading { own_bottles }
 
-const twins = """
+// Neither the two acids nor the two waters can be told apart.
+const acids_and_waters = """
   liquids: vinegar, lemon juice, soda, water, salt water
   vinegar + soda = bubbles
   lemon juice + soda = fizzes
   otherwise = no change
   """
 
-const twins_report = """
-  bottles: no available test can tell vinegar and lemon juice apart
-  bottles: no available test can tell water and salt water apart
-  bottles: leave some of those out, or add a liquid that reacts differently with them
+const acids_alike = "no available test can tell vinegar and lemon juice apart"
+const waters_alike = "no available test can tell water and salt water apart"
+const advice = "leave some of those out, or add a liquid that reacts differently with them"
 
-  """
-
+// Runs the scene on a machine that has a good table in "kitchen", and a bad one in "alike".
 fn with_tool(scene: fn()) {
-  scenarios.run(main, autostart: false, files: [("kitchen", kitchen), ("twins", twins)], scene)
+  scenarios.run(
+    main,
+    autostart: false,
+    files: [("kitchen", kitchen), ("alike", acids_and_waters)],
+    scene,
+  )
+}
+
+// A run that prints nothing but these errors.
+fn refusal(exit_code: u8, messages: [Str]) -> CommandResult {
+  CommandResult { exit_code, stderr: messages.map(message => "bottles: {message}\n").join("") }
+}
+
+// Every command that reads the table has to refuse it in the same words.
+fn expect_all_refuse(table: Str, exit_code: u8, messages: [Str]) {
+  for command in ["check -", "make - -o out", "make - -s 1 -o out", "class - --sheets 30 -o out"] {
+    expect run_command(command, input: table) == refusal(exit_code, messages)
+  }
 }
 
 test "check accepts a good table, and names the liquids that can't be told apart" with scenarios {
   with_tool(() => {
     expect run_command("check kitchen")
       == CommandResult { stdout: "All 6 liquids can be told apart.\n" }
-    expect run_command("check twins") == CommandResult { exit_code: 1, stderr: twins_report }
+    expect run_command("check alike") == refusal(1, [acids_alike, waters_alike, advice])
   })
 }
 
 test "a table that can't be read" with scenarios {
   with_tool(() => {
-    expect run_command("check gone")
-      == CommandResult { exit_code: 2, stderr: "bottles: \"gone\": no such file or folder\n" }
+    expect run_command("check gone") == refusal(2, ["\"gone\": no such file or folder"])
     expect run_command("check -", input: "liquids: a, b")
-      == CommandResult { exit_code: 2, stderr: "bottles: no result is given for a + b\n" }
+      == refusal(2, ["no result is given for a + b"])
     write_file("latin", [u8(0xe9)])
-    expect run_command("check latin")
-      == CommandResult { exit_code: 2, stderr: "bottles: save the table as UTF-8 text\n" }
+    expect run_command("check latin") == refusal(2, ["save the table as UTF-8 text"])
   })
 }
 
@@ -110,15 +124,23 @@ test "a shorter key removes the pages of a longer one, and no other file" with s
 }
 
 test "a link with a page's name doesn't get another file overwritten or removed" with scenarios {
-  (name, exit_code) =
-    each(("puzzle.svg", 2), ("key.svg", 2), ("key-page-2.svg", 2), ("key-page-3.svg", 0))
+  (make, class) = ("make -n 8 -s 3 -o out", "class -n 3 --sheets 2 -o out")
+  (command, name, exit_code) = each(
+    (make, "puzzle.svg", 2),
+    (make, "key.svg", 2),
+    (make, "key-page-2.svg", 2),
+    (make, "key-page-3.svg", 0),  // This one is a leftover.
+    (class, "sheets.html", 2),
+    (class, "answers.html", 2),
+    (class, "keys.html", 2),
+  )
   with_tool(() => {
     write_file("out/notes", "mine")
     scenarios.main_host().run_function(() => {
       file_details.make_symlink("notes", "out/{name}") catch _ { panic("the link is made") }
     })
 
-    expect run_command("make -n 8 -s 3 -o out").exit_code == exit_code
+    expect run_command(command).exit_code == exit_code
     expect saved("out/notes") == "mine"
     expect read_file("out/key-page-3.svg") is none
   })
@@ -177,7 +199,7 @@ test "make warns of a puzzle that needs trial and error" with scenarios {
 
 test "liquids that can't be told apart are reported in place of a puzzle" with scenarios {
   with_tool(() => {
-    expect run_command("make twins -o out") == CommandResult { exit_code: 1, stderr: twins_report }
+    expect run_command("make alike -o out") == refusal(1, [acids_alike, waters_alike, advice])
     expect read_file("out/puzzle.svg") is none
     expect read_file("out/key.svg") is none
   })
@@ -186,15 +208,11 @@ test "liquids that can't be told apart are reported in place of a puzzle" with s
 test "a refusal names the untested pair behind it, just before its advice" with scenarios {
   with_tool(() => {
     table = kitchen.replace("soda water = blue", "soda water = untested")
-    report = """
-      bottles: no available test can tell baking soda water and washing soda water apart
-      bottles: it may help to test baking soda water + red cabbage juice
-      bottles: leave some of those out, or add a liquid that reacts differently with them
-
-      """
-    for command in ["check -", "make - -o out", "class - --sheets 30 -o out"] {
-      expect run_command(command, input: table) == CommandResult { exit_code: 1, stderr: report }
-    }
+    expect_all_refuse(table, 1, [
+      "no available test can tell baking soda water and washing soda water apart",
+      "it may help to test baking soda water + red cabbage juice",
+      advice,
+    ])
   })
 }
 
@@ -216,17 +234,17 @@ test "untested pairs are named in the order of the list of liquids" with scenari
       dye + water = untested
       otherwise = no change
       """
-    refusal = run_command("make - -s 1 -o out", input: table)
-    expect refusal.exit_code == 1 and refusal.stdout == ""
-    expect refusal.stderr.lines()
+    outcome = run_command("make - -s 1 -o out", input: table)
+    expect outcome.exit_code == 1 and outcome.stdout == ""
+    expect outcome.stderr.lines()
       .has("bottles: it may help to test water + brine, water + dye, brine + milk")
   })
 }
 
 test "a refusal doesn't suggest mixing two liquids that make up a whole group" with scenarios {
   with_tool(() => {
-    expect run_command("check -", input: "{twins}\nsalt water + water = untested")
-      == CommandResult { exit_code: 1, stderr: twins_report }
+    expect run_command("check -", input: "{acids_and_waters}\nsalt water + water = untested")
+      == refusal(1, [acids_alike, waters_alike, advice])
   })
 }
 
@@ -236,25 +254,18 @@ fn make_with(one: Str, other: Str) -> CommandResult {
   run_command("make - -o out", input: "liquids: vinegar, lemon juice, soda\n{mixes}")
 }
 
-const acids_report = """
-  bottles: no available test can tell vinegar and lemon juice apart
-  bottles: leave some of those out, or add a liquid that reacts differently with them
-
-  """
-
 test "a puzzle doesn't turn on which hyphen or apostrophe was typed" with scenarios {
   with_tool(() => {
-    refusal = CommandResult { exit_code: 1, stderr: acids_report }
-    expect make_with(`"egg-like smell"`, "\"egg\u{2011}like smell\"") == refusal
-    expect make_with(`"it's hot"`, "\"it\u{2019}s hot\"") == refusal
+    refused = refusal(1, [acids_alike, advice])
+    expect make_with(`"egg-like smell"`, "\"egg\u{2011}like smell\"") == refused
+    expect make_with(`"it's hot"`, "\"it\u{2019}s hot\"") == refused
   })
 }
 
 test "\"no change\" may be typed with its quotes, as the hint shows it" with scenarios {
   with_tool(() => {
     expect make_with("", "no change").stderr.ends_with("or write \"no change\"\n")
-    expect make_with(`"no change"`, "no change")
-      == CommandResult { exit_code: 1, stderr: acids_report }
+    expect make_with(`"no change"`, "no change") == refusal(1, [acids_alike, advice])
   })
 }
 
@@ -268,12 +279,7 @@ test "a comment after the liquids doesn't become part of a name" with scenarios 
       soda + dye = blue
       otherwise = no change
       """
-    for command in ["check -", "make - -o out", "class - --sheets 30 -o out"] {
-      expect run_command(command, input: table) == CommandResult {
-        exit_code: 2,
-        stderr: "bottles: line 2: a comment needs a line of its own\n",
-      }
-    }
+    expect_all_refuse(table, 2, ["line 2: a comment needs a line of its own"])
   })
 }
 
@@ -312,8 +318,7 @@ test "options that make no sense are refused" with scenarios {
 
 test "a mistaken command points to the help" with scenarios {
   with_tool(() => {
-    expect run_command("make")
-      == CommandResult { exit_code: 2, stderr: "bottles: --out is needed (see --help)\n" }
+    expect run_command("make") == refusal(2, ["--out is needed (see --help)"])
     help = run_command("make --help")
     expect help.exit_code == 0 and help.stdout.starts_with("usage: bottles make ")
     expect help.stdout.lines().any(line => line.starts_with("  -o, --out FOLDER "))
@@ -417,11 +422,11 @@ test "a set's first number makes it again" with scenarios {
 
 test "a refused table or command saves no set" with scenarios {
   with_tool(() => {
-    expect run_command("class twins --sheets 2 -o out")
-      == CommandResult { exit_code: 1, stderr: twins_report }
+    expect run_command("class alike --sheets 2 -o out")
+      == refusal(1, [acids_alike, waters_alike, advice])
     for sheets in ["", "--sheets 1", "--sheets 101", "--sheets -3", "--sheets many", "--sheets"] {
-      refusal = run_command("class -n 5 -o out {sheets}")
-      expect refusal.exit_code == 2 and refusal.stdout == "" and refusal.stderr.contains("--sheets")
+      outcome = run_command("class -n 5 -o out {sheets}")
+      expect outcome.exit_code == 2 and outcome.stdout == "" and outcome.stderr.contains("--sheets")
     }
 
     for options in ["-n 2", "-n 17", "--seed=-1", "kitchen -n 4", "gone"] {
@@ -445,19 +450,6 @@ test "a set replaces an earlier one, and class and make leave each other's files
     for name in others { expect saved("out/{name}") == name }
     expect run_command("make -n 3 -o out").exit_code == 0
     for name in set_files { expect saved("out/{name}") == saved("new/{name}") }
-  })
-}
-
-test "no file of a set is saved through a link" with scenarios {
-  name = each(set_files)
-  with_tool(() => {
-    write_file("out/notes", "mine")
-    scenarios.main_host().run_function(() => {
-      file_details.make_symlink("notes", "out/{name}") catch _ { panic("the link is made") }
-    })
-
-    expect run_command("class -n 3 --sheets 2 -o out").exit_code == 2
-    expect saved("out/notes") == "mine"
   })
 }
 
@@ -557,12 +549,7 @@ test "a mistaken unsafe line is reported" with scenarios {
     ("{bleach}\nunsafe: bleach + bleach", "line 6: a mix needs two different liquids"),
     (bleach.replace("vinegar + bleach =", "#"), "no result is given for vinegar + bleach"),
   )
-  with_tool(() => {
-    for command in ["check -", "make - -s 1 -o out", "class - --sheets 30 -o out"] {
-      expect run_command(command, input: table)
-        == CommandResult { exit_code: 2, stderr: "bottles: {message}\n" }
-    }
-  })
+  with_tool(() => expect_all_refuse(table, 2, [message]))
 }
 
 test "liquids that only unsafe mixes could tell apart are refused" with scenarios {
@@ -575,25 +562,19 @@ test "liquids that only unsafe mixes could tell apart are refused" with scenario
       unsafe: vinegar + bleach
       unsafe: lemon juice + bleach
       """
-    for command in ["check -", "make - -o out", "class - --sheets 30 -o out"] {
-      expect run_command(command, input: table)
-        == CommandResult { exit_code: 1, stderr: acids_report }
-    }
+    expect_all_refuse(table, 1, [acids_alike, advice])
   })
 }
 
 test "a refusal names an unsafe pair whose result would help, but says not to mix it"
     with scenarios {
   with_tool(() => {
-    report = """
-      bottles: no available test can tell vinegar, bleach and cabbage juice apart
-      bottles: it may help to test vinegar + bleach
-      bottles: leave some of those out, or add a liquid that reacts differently with them
-      bottles: do not mix vinegar + bleach, which you marked unsafe, but look up what would be seen
-
-      """
-    expect run_command("check -", input: bleach.replace(`"poisonous fumes"`, "untested"))
-      == CommandResult { exit_code: 1, stderr: report }
+    expect_all_refuse(bleach.replace(`"poisonous fumes"`, "untested"), 1, [
+      "no available test can tell vinegar, bleach and cabbage juice apart",
+      "it may help to test vinegar + bleach",
+      advice,
+      "do not mix vinegar + bleach, which you marked unsafe, but look up what would be seen",
+    ])
     expect run_command("check -", input: bleach).exit_code == 0
   })
 }
@@ -623,16 +604,13 @@ test "class warns that a marked table's sheets can't share their bottles" with s
   })
 }
 
+const add_the_mark = "to keep this mix out of the tubes, add the line unsafe: vinegar + bleach"
+
 test "a warning in quotes is refused until its pair is marked" with scenarios {
   words = each(`"do not mix"`, `warm "Fumes, DO NOT MIX!"`)
   with_tool(() => {
     table = "{juice}\nbleach + vinegar = {words}\n"
-    for command in ["check -", "make - -s 1 -o out", "class - --sheets 30 -o out"] {
-      expect run_command(command, input: table) == CommandResult {
-        exit_code: 2,
-        stderr: "bottles: to keep this mix out of the tubes, add the line unsafe: vinegar + bleach\n",
-      }
-    }
+    expect_all_refuse(table, 2, [add_the_mark])
 
     for name in set_files + ["puzzle.svg", "key.svg"] { expect read_file("out/{name}") is none }
     expect run_command("make - -s 1 -o out", input: "{table}unsafe: vinegar + bleach").exit_code
@@ -657,9 +635,9 @@ test "a mark isn't lost after a comment with an unusual line break" with scenari
       # careful\runsafe: vinegar + bleach
       # this too\u{2028}unsafe: ammonia + bleach
       """
-    refusal = run_command("check -", input: table)
-    expect refusal.exit_code == 1 and refusal.stdout == ""
-    expect refusal.stderr.lines()[0]
+    outcome = run_command("check -", input: table)
+    expect outcome.exit_code == 1 and outcome.stdout == ""
+    expect outcome.stderr.lines()[0]
       == "bottles: no available test can tell vinegar and ammonia apart"
   })
 }
@@ -669,8 +647,8 @@ test "a line's number counts every kind of break" with scenarios {
     table = "# one\r\n# two\rliquids: vinegar, bleach, juice\u{b}vinegar + juice = pink\u{c}"
       + "bleach + juice = yellow\u{85}# six\u{2028}otherwise = \"fumes\"\u{2029}"
       + "unsafe: vinegar + blech\n"
-    refusal = run_command("check -", input: table)
-    expect refusal.exit_code == 2 and refusal.stderr.starts_with("bottles: line 8: ")
+    outcome = run_command("check -", input: table)
+    expect outcome.exit_code == 2 and outcome.stderr.starts_with("bottles: line 8: ")
   })
 }
 
