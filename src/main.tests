@@ -1,23 +1,25 @@
 // These run the real main on a simulated machine.
-import file_details
 import server/scenarios { CommandResult, read_file, run_command, write_file }
 import ./model { kitchen }
 import ./reading { own_bottles }
 
 // Neither the two acids nor the two waters can be told apart.
-const acids_and_waters = """
+pub const acids_and_waters = """
   liquids: vinegar, lemon juice, soda, water, salt water
   vinegar + soda = bubbles
   lemon juice + soda = fizzes
   otherwise = no change
   """
 
-const acids_alike = "no available test can tell vinegar and lemon juice apart"
-const waters_alike = "no available test can tell water and salt water apart"
-const advice = "leave some of those out, or add a liquid that reacts differently with them"
+pub const acids_alike = "no available test can tell vinegar and lemon juice apart"
+pub const waters_alike = "no available test can tell water and salt water apart"
+pub const advice = "leave some of those out, or add a liquid that reacts differently with them"
+
+pub const set_files: List<Text> = ["sheets.html", "answers.html", "keys.html"]
+const saved_line = "Saved sheets.html, answers.html and keys.html in out\n"
 
 // Runs the scene on a machine that has a good table in "kitchen", and a bad one in "alike".
-fn with_tool(scene: fn()) {
+pub fn with_tool(scene: fn()) {
   scenarios.run(
     main,
     autostart: false,
@@ -26,24 +28,18 @@ fn with_tool(scene: fn()) {
   )
 }
 
+pub fn saved(path: Str) -> Text { read_file(path) else panic("the file was saved") }
+
 // A run that prints nothing but these errors.
-fn refusal(exit_code: u8, messages: [Str]) -> CommandResult {
+pub fn refusal(exit_code: u8, messages: [Str]) -> CommandResult {
   CommandResult { exit_code, stderr: messages.map(message => "bottles: {message}\n").join("") }
 }
 
 // Every command that reads the table has to refuse it in the same words.
-fn expect_all_refuse(table: Str, exit_code: u8, messages: [Str]) {
+pub fn expect_all_refuse(table: Str, exit_code: u8, messages: [Str]) {
   for command in ["check -", "make - -o out", "make - -s 1 -o out", "class - --sheets 30 -o out"] {
     expect run_command(command, input: table) == refusal(exit_code, messages)
   }
-}
-
-test "check accepts a good table, and names the liquids that can't be told apart" with scenarios {
-  with_tool(() => {
-    expect run_command("check kitchen")
-      == CommandResult { stdout: "All 6 liquids can be told apart.\n" }
-    expect run_command("check alike") == refusal(1, [acids_alike, waters_alike, advice])
-  })
 }
 
 test "a table that can't be read" with scenarios {
@@ -55,8 +51,6 @@ test "a table that can't be read" with scenarios {
     expect run_command("check latin") == refusal(2, ["save the table as UTF-8 text"])
   })
 }
-
-fn saved(path: Str) -> Text { read_file(path) else panic("the file was saved") }
 
 test "make saves a puzzle, which its number makes again" with scenarios {
   with_tool(() => {
@@ -86,165 +80,12 @@ test "puzzle.svg is the pupils' sheet, and key.svg is the key to that sheet" wit
   })
 }
 
-test "a long key is saved a page to a file, and the last line names them all" with scenarios {
-  with_tool(() => {
-    expect run_command("make -n 8 -s 3 -o out") == CommandResult {
-      stdout: "Puzzle 3 has 8 bottles and 5 tubes.\nSaved puzzle.svg, key.svg and key-page-2.svg in out\n",
-    }
-
-    expect run_command("make -n 10 -s 1 -o out").stdout
-      .ends_with("\nSaved puzzle.svg, key.svg, key-page-2.svg and key-page-3.svg in out\n")
-    expect key.draw(puzzles.make(invent(10, 1), 1)).map(page => page.xml())
-      == ["key", "key-page-2", "key-page-3"].map(name => saved("out/{name}.svg"))
-  })
-}
-
-test "a shorter key removes the pages of a longer one, and no other file" with scenarios {
-  with_tool(() => {
-    mine = [
-      "key-2.svg", "key-page-2-old.svg", "key-page-02.svg", "key-page-+2.svg", "key-page-1.svg",
-      "key-page-0.svg", "key-page--2.svg", "key-page-.svg", "key-page-2.svg.bak", "key-page-2",
-      "my-key-page-2.svg", "2.svg", "key-page-5.svg/notes", "old/key-page-2.svg",
-    ]
-    for name in mine { write_file("out/{name}", name) }
-    write_file("out/key-page-12.svg", "")  // The pages before it have been thrown away.
-
-    expect run_command("make -n 10 -s 1 -o out").exit_code == 0
-    expect run_command("make -n 8 -s 3 -o out").exit_code == 0
-    expect saved("out/key-page-2.svg").contains(">Puzzle 3<")
-    expect read_file("out/key-page-3.svg") is none and read_file("out/key-page-12.svg") is none
-
-    expect run_command("make -n 6 -s 3 -o out") == CommandResult {
-      stdout: "Puzzle 3 has 6 bottles and 4 tubes.\nSaved puzzle.svg and key.svg in out\n",
-    }
-
-    expect read_file("out/key-page-2.svg") is none
-    for name in mine { expect saved("out/{name}") == name }
-  })
-}
-
-test "a link with a page's name doesn't get another file overwritten or removed" with scenarios {
-  (make, class) = ("make -n 8 -s 3 -o out", "class -n 3 --sheets 2 -o out")
-  (command, name, exit_code) = each(
-    (make, "puzzle.svg", 2),
-    (make, "key.svg", 2),
-    (make, "key-page-2.svg", 2),
-    (make, "key-page-3.svg", 0),  // This one is a leftover.
-    (class, "sheets.html", 2),
-    (class, "answers.html", 2),
-    (class, "keys.html", 2),
-  )
-  with_tool(() => {
-    write_file("out/notes", "mine")
-    scenarios.main_host().run_function(() => {
-      file_details.make_symlink("notes", "out/{name}") catch _ { panic("the link is made") }
-    })
-
-    expect run_command(command).exit_code == exit_code
-    expect saved("out/notes") == "mine"
-    expect read_file("out/key-page-3.svg") is none
-  })
-}
-
-test "a sheet isn't saved if its key can't be" with scenarios {
-  with_tool(() => {
-    write_file("out/key.svg/in the way", "")
-    expect run_command("make kitchen -o out").exit_code == 2
-    expect read_file("out/puzzle.svg") is none
-
-    write_file("long/key-page-2.svg/in the way", "")
-    expect run_command("make -n 8 -s 3 -o long").exit_code == 2
-    expect read_file("long/puzzle.svg") is none
-  })
-}
-
-test "whatever fails, a new sheet is only ever beside its own whole key" with scenarios {
-  puzzle = puzzles.make(invent(8, 3), 3)
-  sheet_page = sheet.draw(puzzle.table, puzzle.tubes, 3).xml()
-  key_pages = key.draw(puzzle).map(page => page.xml())
-  names = ["key.svg", "key-page-2.svg", "key-page-3.svg", "key-page-4.svg"]
-  with_tool(() => {
-    for name in names { write_file("out/{name}", "old") }
-    write_file("out/puzzle.svg", "old")
-    write_file("out/key-2.svg", "mine")
-
-    outcome = simulate(() => run_command("make -n 8 -s 3 -o out"))
-    expect saved("out/key-2.svg") == "mine"
-    if outcome.exit_code == 0 or saved("out/puzzle.svg") != "old" {
-      expect saved("out/puzzle.svg") == sheet_page
-      expect names.filter_map(name => read_file("out/{name}")) == key_pages
-    }
-  })
-}
-
-test "two makes in one folder don't mix their pages" with scenarios {
-  with_tool(() => scenarios.check_concurrent("make -n 8 -s 3 -o out", "make -n 3 -s 1 -o out"))
-}
-
-test "make works on a disk that has no locks" with scenarios {
-  with_tool(() => {
-    scenarios.main_host().edit_disk(disk => { disk.has_flock = false })
-    expect run_command("make -n 3 -o out").exit_code == 0
-  })
-}
-
 test "make warns of a puzzle that needs trial and error" with scenarios {
   with_tool(() => {
     mixes = ["a + b", "b + c", "c + d", "d + e", "b + f", "c + f"].map(mix => "{mix} = red\n")
     table = "liquids: a, b, c, d, e, f\n{mixes.join("")}otherwise = no change"
     expect run_command("make - -s 1 -o out", input: table).stdout.lines()[1]
       == "This table makes a hard puzzle, which needs some trial and error."
-  })
-}
-
-test "liquids that can't be told apart are reported in place of a puzzle" with scenarios {
-  with_tool(() => {
-    expect run_command("make alike -o out") == refusal(1, [acids_alike, waters_alike, advice])
-    expect read_file("out/puzzle.svg") is none
-    expect read_file("out/key.svg") is none
-  })
-}
-
-test "a refusal names the untested pair behind it, just before its advice" with scenarios {
-  with_tool(() => {
-    table = kitchen.replace("soda water = blue", "soda water = untested")
-    expect_all_refuse(table, 1, [
-      "no available test can tell baking soda water and washing soda water apart",
-      "it may help to test baking soda water + red cabbage juice",
-      advice,
-    ])
-  })
-}
-
-test "untested pairs are named in the order of the list of liquids" with scenarios {
-  with_tool(() => {
-    table = """
-      liquids: water, vinegar, soda, brine, dye, milk, soap
-      vinegar + soda = bubbles
-      vinegar + dye = pink
-      vinegar + milk = white clumps
-      soda + dye = blue
-      milk + dye = purple
-      soap + dye = green
-      soap + water = foam
-      soap + brine = foam
-      brine + water = untested
-      soda + milk = untested
-      milk + brine = untested
-      dye + water = untested
-      otherwise = no change
-      """
-    outcome = run_command("make - -s 1 -o out", input: table)
-    expect outcome.exit_code == 1 and outcome.stdout == ""
-    expect outcome.stderr.lines()
-      .has("bottles: it may help to test water + brine, water + dye, brine + milk")
-  })
-}
-
-test "a refusal doesn't suggest mixing two liquids that make up a whole group" with scenarios {
-  with_tool(() => {
-    expect run_command("check -", input: "{acids_and_waters}\nsalt water + water = untested")
-      == refusal(1, [acids_alike, waters_alike, advice])
   })
 }
 
@@ -324,9 +165,6 @@ test "a mistaken command points to the help" with scenarios {
     expect help.stdout.lines().any(line => line.starts_with("  -o, --out FOLDER "))
   })
 }
-
-const set_files: List<Text> = ["sheets.html", "answers.html", "keys.html"]
-const saved_line = "Saved sheets.html, answers.html and keys.html in out\n"
 
 test "class names its puzzles" with scenarios {
   with_tool(() => {
@@ -436,38 +274,6 @@ test "a refused table or command saves no set" with scenarios {
 
     for name in set_files { expect read_file("out/{name}") is none }
   })
-}
-
-test "a set replaces an earlier one, and class and make leave each other's files alone"
-    with scenarios {
-  with_tool(() => {
-    others = ["puzzle.svg", "key.svg", "key-page-7.svg", "sheets.html.bak", "notes.html"]
-    for name in others { write_file("out/{name}", name) }
-    for options in ["--sheets 4 -s 9 -o out", "--sheets 2 -s 1 -o out", "--sheets 2 -s 1 -o new"] {
-      expect run_command("class -n 3 {options}").exit_code == 0
-    }
-
-    for name in others { expect saved("out/{name}") == name }
-    expect run_command("make -n 3 -o out").exit_code == 0
-    for name in set_files { expect saved("out/{name}") == saved("new/{name}") }
-  })
-}
-
-test "whatever fails, new sheets are only ever beside their own answers and keys" with scenarios {
-  with_tool(() => {
-    expect run_command("class -n 3 --sheets 2 -s 1 -o new").exit_code == 0
-    for name in set_files { write_file("out/{name}", "old") }
-
-    outcome = simulate(() => run_command("class -n 3 --sheets 2 -s 1 -o out"))
-    if outcome.exit_code == 0 or saved("out/sheets.html") != "old" {
-      for name in set_files { expect saved("out/{name}") == saved("new/{name}") }
-    }
-  })
-}
-
-test "two sets in one folder don't mix their files" with scenarios {
-  command = "class -n 3 --sheets 2 -o out"
-  with_tool(() => scenarios.check_concurrent("{command} -s 1", "{command} -s 2"))
 }
 
 const bleach = """
