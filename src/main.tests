@@ -1,7 +1,8 @@
-// These run the real main on a simulated machine.
+// These run the real main on a simulated machine, and test each command's options and output. The
+// helpers are shared with saving.tests, refusals.tests, typed_tables.tests and unsafe_pairs.tests.
 import server/scenarios { CommandResult, read_file, run_command, write_file }
 import ./model { kitchen }
-import ./reading { own_bottles }
+import ./reading
 
 // Neither the two acids nor the two waters can be told apart.
 pub const acids_and_waters = """
@@ -16,7 +17,7 @@ pub const waters_alike = "no available test can tell water and salt water apart"
 pub const advice = "leave some of those out, or add a liquid that reacts differently with them"
 
 pub const set_files: List<Text> = ["sheets.html", "answers.html", "keys.html"]
-const saved_line = "Saved sheets.html, answers.html and keys.html in out\n"
+pub const saved_line = "Saved sheets.html, answers.html and keys.html in out\n"
 
 // Runs the scene on a machine that has a good table in "kitchen", and a bad one in "alike".
 pub fn with_tool(scene: fn()) {
@@ -40,16 +41,6 @@ pub fn expect_all_refuse(table: Str, exit_code: u8, messages: [Str]) {
   for command in ["check -", "make - -o out", "make - -s 1 -o out", "class - --sheets 30 -o out"] {
     expect run_command(command, input: table) == refusal(exit_code, messages)
   }
-}
-
-test "a table that can't be read" with scenarios {
-  with_tool(() => {
-    expect run_command("check gone") == refusal(2, ["\"gone\": no such file or folder"])
-    expect run_command("check -", input: "liquids: a, b")
-      == refusal(2, ["no result is given for a + b"])
-    write_file("latin", [u8(0xe9)])
-    expect run_command("check latin") == refusal(2, ["save the table as UTF-8 text"])
-  })
 }
 
 test "make saves a puzzle, which its number makes again" with scenarios {
@@ -86,54 +77,6 @@ test "make warns of a puzzle that needs trial and error" with scenarios {
     table = "liquids: a, b, c, d, e, f\n{mixes.join("")}otherwise = no change"
     expect run_command("make - -s 1 -o out", input: table).stdout.lines()[1]
       == "This table makes a hard puzzle, which needs some trial and error."
-  })
-}
-
-// Makes a puzzle in which only these two results could tell vinegar from lemon juice.
-fn make_with(one: Str, other: Str) -> CommandResult {
-  mixes = "vinegar + soda = {one}\nlemon juice + soda = {other}\notherwise = red"
-  run_command("make - -o out", input: "liquids: vinegar, lemon juice, soda\n{mixes}")
-}
-
-test "a puzzle doesn't turn on which hyphen or apostrophe was typed" with scenarios {
-  with_tool(() => {
-    refused = refusal(1, [acids_alike, advice])
-    expect make_with(`"egg-like smell"`, "\"egg\u{2011}like smell\"") == refused
-    expect make_with(`"it's hot"`, "\"it\u{2019}s hot\"") == refused
-  })
-}
-
-test "\"no change\" may be typed with its quotes, as the hint shows it" with scenarios {
-  with_tool(() => {
-    expect make_with("", "no change").stderr.ends_with("or write \"no change\"\n")
-    expect make_with(`"no change"`, "no change") == refusal(1, [acids_alike, advice])
-  })
-}
-
-test "a comment after the liquids doesn't become part of a name" with scenarios {
-  with_tool(() => {
-    table = """
-      # Monday's lesson
-      liquids: vinegar, soda, dye, water # from the tap
-      vinegar + soda = bubbles
-      vinegar + dye = pink
-      soda + dye = blue
-      otherwise = no change
-      """
-    expect_all_refuse(table, 2, ["line 2: a comment needs a line of its own"])
-  })
-}
-
-test "a name may have a # in a word, and a note may have one anywhere" with scenarios {
-  with_tool(() => {
-    table = """
-      liquids: vinegar, soda, indicator #2
-      vinegar + soda = bubbles
-      vinegar + indicator #2 = pink "like card # 4"
-      soda + indicator #2 = blue
-      """
-    expect run_command("check -", input: table)
-      == CommandResult { stdout: "All 3 liquids can be told apart.\n" }
   })
 }
 
@@ -273,200 +216,5 @@ test "a refused table or command saves no set" with scenarios {
     }
 
     for name in set_files { expect read_file("out/{name}") is none }
-  })
-}
-
-const bleach = """
-  liquids: vinegar, bleach, cabbage juice
-  vinegar + bleach = "poisonous fumes"
-  vinegar + cabbage juice = pink
-  bleach + cabbage juice = pale yellow
-  unsafe: vinegar + bleach
-  """
-
-const cleaners = """
-  liquids: vinegar, baking soda water, cabbage juice, bleach, ammonia
-  vinegar + baking soda water = bubbles
-  vinegar + cabbage juice = pink
-  vinegar + ammonia = warm
-  cabbage juice + baking soda water = blue
-  cabbage juice + ammonia = green
-  cabbage juice + bleach = pale yellow
-  bleach + vinegar = "poisonous fumes"
-  bleach + ammonia = "poisonous fumes"
-  otherwise = no change
-  unsafe: bleach + vinegar
-  unsafe: bleach + ammonia
-  """
-
-test "make and check accept a table with unsafe pairs" with scenarios {
-  with_tool(() => {
-    expect run_command("make - -s 1 -o out", input: bleach) == CommandResult {
-      stdout: "Puzzle 1 has 3 bottles and 2 tubes.\nSaved puzzle.svg and key.svg in out\n",
-    }
-
-    marked_twice = """
-      liquids: vinegar, baking soda water, cabbage juice, bleach
-      Unsafe: BLEACH+Vinegar
-      vinegar + baking soda water = bubbles
-      vinegar + cabbage juice = pink
-      vinegar + bleach = "poisonous fumes"
-      unsafe: vinegar + bleach
-      cabbage juice + baking soda water = blue
-      cabbage juice + bleach = pale yellow
-      otherwise = no change
-      """
-    expect run_command("make - -s 7 -o out", input: marked_twice) == CommandResult {
-      stdout: "Puzzle 7 has 4 bottles and 2 tubes.\nSaved puzzle.svg and key.svg in out\n",
-    }
-
-    expect run_command("check -", input: cleaners.replace(`"poisonous fumes"`, "untested"))
-      == CommandResult { stdout: "All 5 liquids can be told apart.\n" }
-  })
-}
-
-test "no sheet or key of a set pictures an unsafe mix" with scenarios {
-  with_tool(() => {
-    write_file("cleaners.txt", cleaners)
-    expect run_command("class cleaners.txt --sheets 6 -s 1 -o out") == CommandResult {
-      stdout: "Made 6 sheets of 5 bottles: puzzles 1, 4, 6, 8, 11 and 14.\n{own_bottles}\n{saved_line}",
-    }
-
-    expect run_command("class cleaners.txt --sheets 30 -s 1 -o out").exit_code == 0
-    expect not saved("out/keys.html").contains("fumes")
-    for page in reading.pages_in(saved("out/sheets.html")) {
-      expect page.count("fumes") == 4  // Each pair has two cells in the reference table.
-    }
-
-    unmarked = cleaners.replace("unsafe:", "#")
-    expect run_command("class - --sheets 30 -s 1 -o plain", input: unmarked).exit_code == 0
-    expect saved("plain/keys.html").contains("fumes")
-    rows = reading.marking_rows_in(saved("out/answers.html"))
-    expect reading.marking_rows_in(saved("plain/answers.html")) == rows and rows.size == 30
-  })
-}
-
-test "a mistaken unsafe line is reported" with scenarios {
-  (table, message) = each(
-    (
-      bleach.replace(": vinegar + bleach", ": vinegar + blech"),
-      "line 5: \"vinegar + blech\" isn't two of the listed liquids with a + between",
-    ),
-    ("{bleach}\nunsafe: bleach + bleach", "line 6: a mix needs two different liquids"),
-    (bleach.replace("vinegar + bleach =", "#"), "no result is given for vinegar + bleach"),
-  )
-  with_tool(() => expect_all_refuse(table, 2, [message]))
-}
-
-test "liquids that only unsafe mixes could tell apart are refused" with scenarios {
-  with_tool(() => {
-    table = """
-      liquids: vinegar, lemon juice, bleach
-      vinegar + bleach = bubbles
-      lemon juice + bleach = warm
-      otherwise = no change
-      unsafe: vinegar + bleach
-      unsafe: lemon juice + bleach
-      """
-    expect_all_refuse(table, 1, [acids_alike, advice])
-  })
-}
-
-test "a refusal names an unsafe pair whose result would help, but says not to mix it"
-    with scenarios {
-  with_tool(() => {
-    expect_all_refuse(bleach.replace(`"poisonous fumes"`, "untested"), 1, [
-      "no available test can tell vinegar, bleach and cabbage juice apart",
-      "it may help to test vinegar + bleach",
-      advice,
-      "do not mix vinegar + bleach, which you marked unsafe, but look up what would be seen",
-    ])
-    expect run_command("check -", input: bleach).exit_code == 0
-  })
-}
-
-// A table that still needs a result for vinegar + bleach.
-const juice = """
-  liquids: vinegar, bleach, juice
-  vinegar + juice = pink
-  bleach + juice = yellow
-  """
-
-test "class warns that a marked table's sheets can't share their bottles" with scenarios {
-  with_tool(() => {
-    table = "{juice}\nvinegar + bleach = \"fumes\"\nunsafe: vinegar + bleach\n"
-    report = """
-      Made 8 sheets of 3 bottles: puzzles 1, 9, 23, 25, 27, 33, 34 and 35.
-      3 liquids allow only 6 answers, so some are repeated.
-      {own_bottles}
-      {saved_line}
-      """
-    expect run_command("class - --sheets 8 -s 1 -o out", input: table)
-      == CommandResult { stdout: report }
-    expect set_files.map(name => saved("out/{name}").count(own_bottles)) == [8, 1, 0]
-
-    expect not run_command("make - -o out", input: table).stdout.contains(own_bottles)
-    expect saved("out/puzzle.svg").count(own_bottles) == 1
-  })
-}
-
-const add_the_mark = "to keep this mix out of the tubes, add the line unsafe: vinegar + bleach"
-
-test "a warning in quotes is refused until its pair is marked" with scenarios {
-  words = each(`"do not mix"`, `warm "Fumes, DO NOT MIX!"`)
-  with_tool(() => {
-    table = "{juice}\nbleach + vinegar = {words}\n"
-    expect_all_refuse(table, 2, [add_the_mark])
-
-    for name in set_files + ["puzzle.svg", "key.svg"] { expect read_file("out/{name}") is none }
-    expect run_command("make - -s 1 -o out", input: "{table}unsafe: vinegar + bleach").exit_code
-      == 0
-  })
-}
-
-test "a mark isn't lost after a comment with an unusual line break" with scenarios {
-  with_tool(() => {
-    pasted = "{juice}\notherwise = \"unsafe\"\n# careful\runsafe: vinegar + bleach\n"
-    expect run_command("make - -s 1 -o out", input: pasted) == CommandResult {
-      stdout: "Puzzle 1 has 3 bottles and 2 tubes.\nSaved puzzle.svg and key.svg in out\n",
-    }
-
-    table = """
-      liquids: vinegar, ammonia, bleach, juice
-      vinegar + bleach = "chlorine"
-      ammonia + bleach = "chloramine"
-      vinegar + ammonia = warm
-      bleach + juice = yellow
-      otherwise = no change
-      # careful\runsafe: vinegar + bleach
-      # this too\u{2028}unsafe: ammonia + bleach
-      """
-    outcome = run_command("check -", input: table)
-    expect outcome.exit_code == 1 and outcome.stdout == ""
-    expect outcome.stderr.lines()[0]
-      == "bottles: no available test can tell vinegar and ammonia apart"
-  })
-}
-
-test "a line's number counts every kind of break" with scenarios {
-  with_tool(() => {
-    table = "# one\r\n# two\rliquids: vinegar, bleach, juice\u{b}vinegar + juice = pink\u{c}"
-      + "bleach + juice = yellow\u{85}# six\u{2028}otherwise = \"fumes\"\u{2029}"
-      + "unsafe: vinegar + blech\n"
-    outcome = run_command("check -", input: table)
-    expect outcome.exit_code == 2 and outcome.stderr.starts_with("bottles: line 8: ")
-  })
-}
-
-test "a quoted shade after a color doesn't make two results the same" with scenarios {
-  with_tool(() => {
-    table = """
-      liquids: luminol, tonic, peroxide
-      luminol + peroxide = blue glows "light"
-      tonic + peroxide = "light" blue glows
-      luminol + tonic = no change
-      """
-    expect run_command("check -", input: table)
-      == CommandResult { stdout: "All 3 liquids can be told apart.\n" }
   })
 }
