@@ -80,6 +80,24 @@ test "make warns of a puzzle that needs trial and error" with scenarios {
   })
 }
 
+test "invent prints a table, and says that it's made up" with scenarios {
+  with_tool(() => {
+    table = """
+      # Invented from seed 9. This isn't real chemistry.
+      liquids: goblin cordial, dragon juice, wizard drops, phoenix sap
+
+      goblin cordial + dragon juice = no change
+      goblin cordial + wizard drops = no change
+      goblin cordial + phoenix sap = turquoise, bubbles
+      dragon juice + wizard drops = no change
+      dragon juice + phoenix sap = no change
+      wizard drops + phoenix sap = purple
+
+      """
+    expect run_command("invent -n 4 -s 9") == CommandResult { stdout: table }
+  })
+}
+
 test "make invents the same table that invent prints" with scenarios {
   with_tool(() => {
     table = run_command("invent -n 4 -s 9").stdout
@@ -215,6 +233,8 @@ test "a refused table or command saves no set" with scenarios {
         == run_command("make {options} -o out")
     }
 
+    expect run_command("class kitchen -n 4 --sheets 2 -o out")
+      == refusal(2, ["give a TABLE or --liquids, but not both (see --help)"])
     for name in set_files { expect read_file("out/{name}") is none }
   })
 }

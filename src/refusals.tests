@@ -21,6 +21,23 @@ test "liquids that can't be told apart are reported in place of a puzzle" with s
   })
 }
 
+test "two groups are reported apart, even if they can only be swapped together" with scenarios {
+  with_tool(() => {
+    table = """
+      liquids: dew, sap, tea, brine
+      dew + sap = red
+      sap + tea = blue
+      tea + brine = red
+      otherwise = no change
+      """
+    expect_all_refuse(table, 1, [
+      "no available test can tell dew and brine apart",
+      "no available test can tell sap and tea apart",
+      advice,
+    ])
+  })
+}
+
 test "a refusal names the untested pair behind it, just before its advice" with scenarios {
   with_tool(() => {
     table = kitchen.replace("soda water = blue", "soda water = untested")

@@ -13,8 +13,10 @@ test "a long key is saved a page to a file, and the last line names them all" wi
       stdout: "Puzzle 3 has 8 bottles and 5 tubes.\nSaved puzzle.svg, key.svg and key-page-2.svg in out\n",
     }
 
-    expect run_command("make -n 10 -s 1 -o out").stdout
-      .ends_with("\nSaved puzzle.svg, key.svg, key-page-2.svg and key-page-3.svg in out\n")
+    expect run_command("make -n 10 -s 1 -o out") == CommandResult {
+      stdout: "Puzzle 1 has 10 bottles and 7 tubes.\nSaved puzzle.svg, key.svg, key-page-2.svg and key-page-3.svg in out\n",
+    }
+
     expect key.draw(puzzles.make(invent(10, 1), 1)).map(page => page.xml())
       == ["key", "key-page-2", "key-page-3"].map(name => saved("out/{name}.svg"))
   })

@@ -82,3 +82,16 @@ test "a quoted shade after a color doesn't make two results the same" with scena
       == CommandResult { stdout: "All 3 liquids can be told apart.\n" }
   })
 }
+
+test "a quoted shade joins a color across a filler word, but not across an effect" with scenarios {
+  with_tool(() => {
+    table = """
+      liquids: vinegar, lemon juice, lime juice, dye
+      vinegar + dye = "fizzes, deep" and red
+      lemon juice + dye = dark red with bubbles
+      lime juice + dye = "deep" fizzes red
+      otherwise = no change
+      """
+    expect_all_refuse(table, 1, [acids_alike, advice])
+  })
+}

@@ -100,6 +100,32 @@ test "class warns that a marked table's sheets can't share their bottles" with s
   })
 }
 
+test "class warns about the bottles after all its other remarks" with scenarios {
+  with_tool(() => {
+    table = """
+      liquids: vinegar, soda, bleach, juice
+      vinegar + soda = pink
+      vinegar + bleach = bubbles
+      vinegar + juice = warm
+      soda + bleach = no change
+      soda + juice = pink
+      bleach + juice = pink
+      unsafe: vinegar + bleach
+      """
+    numbers = "1, 4, 8, 13, 18, 24, 26, 29, 30, 31, 35, 49, 60, 64, 65, 77, 111, 117, 119, 144, "
+      + "152, 171, 193, 205 and 210"
+    report = """
+      Made 25 sheets of 4 bottles: puzzles {numbers}.
+      4 liquids allow only 24 answers, so some are repeated.
+      This table makes a hard puzzle, which needs some trial and error.
+      {own_bottles}
+      {saved_line}
+      """
+    expect run_command("class - --sheets 25 -s 1 -o out", input: table)
+      == CommandResult { stdout: report }
+  })
+}
+
 test "a mistaken unsafe line is reported" with scenarios {
   (table, message) = each(
     (
@@ -148,6 +174,17 @@ test "a warning in quotes is refused until its pair is marked" with scenarios {
   })
 }
 
+test "a missing result and a missing mark are both reported" with scenarios {
+  with_tool(() => {
+    table = """
+      liquids: vinegar, bleach, juice
+      vinegar + bleach = "unsafe"
+      vinegar + juice = pink
+      """
+    expect_all_refuse(table, 2, ["no result is given for bleach + juice", add_the_mark])
+  })
+}
+
 test "liquids that only unsafe mixes could tell apart are refused" with scenarios {
   with_tool(() => {
     table = """
@@ -164,9 +201,13 @@ test "liquids that only unsafe mixes could tell apart are refused" with scenario
 
 test "a refusal names an unsafe pair whose result would help, but says not to mix it"
     with scenarios {
+  (table, third) = each(
+    (bleach.replace(`"poisonous fumes"`, "untested"), "cabbage juice"),
+    ("{juice}\nvinegar + bleach = untested\nunsafe: bleach + vinegar\n", "juice"),
+  )
   with_tool(() => {
-    expect_all_refuse(bleach.replace(`"poisonous fumes"`, "untested"), 1, [
-      "no available test can tell vinegar, bleach and cabbage juice apart",
+    expect_all_refuse(table, 1, [
+      "no available test can tell vinegar, bleach and {third} apart",
       "it may help to test vinegar + bleach",
       advice,
       "do not mix vinegar + bleach, which you marked unsafe, but look up what would be seen",
