@@ -1,4 +1,4 @@
-// The `bottles` command. It's the only module that reads or writes anything.
+// The `bottles` command. Only this module and `saving` read or write anything.
 import cli
 import io
 import system
@@ -10,6 +10,7 @@ import ./lookalikes
 import ./marking_list
 import ./puzzles { Puzzle, Seed }
 import ./reactions { Table }
+import ./saving
 import ./selection
 import ./sheet
 import ./table_file
@@ -82,43 +83,14 @@ fn check_table(table: Table) {
   print("All {table.size()} liquids can be told apart.")
 }
 
-fn key_page_name(number: Int) -> Text {
-  if number == 1 { "key.svg" } else { "key-page-{number}.svg" }
-}
-
-// Only a name that a longer key would have been given counts, so key-page-03.svg doesn't.
-fn is_leftover(name: Str, page_count: Int) -> Bool {
-  name.trim_prefix("key-page-").trim_suffix(".svg").to_int() is some(number)
-    and number > page_count
-    and name == key_page_name(number)
-}
-
-// A name that's filled in like this is refused if it's a link, which would lead to some other file.
-fn save_page(folder: Path, name: Str, page: Str) { io.save("{folder}/{name}", page) }
-
-// Two runs at once would mix their pages, so they take turns if the disk has locks.
-fn wait_for_turn(folder: Path) -> io.Lock? {
-  io.lock("{folder}/") catch io.Error { reason: :unsupported, .. } { none }
-}
-
 fn warn_if_hard(made: [Puzzle]) {
   if made.any(puzzle => selection.method_for(puzzle.table, puzzle.tubes) is :trial) {
     print("This table makes a hard puzzle, which needs some trial and error.")
   }
 }
 
-// The sheet goes last, so that a failure can't leave a new sheet beside the wrong key.
-fn save_pages(folder: Path, sheet_page: Str, key_pages: [Text]) {
-  io.make_folders(folder)
-  _lock = wait_for_turn(folder)
-  for index, page in key_pages { save_page(folder, key_page_name(index + 1), page) }
-  for entry in io.list(folder) {
-    if is_leftover(entry.name, key_pages.size) and entry.stat.kind is not :folder {
-      io.remove("{folder}/{entry.name}")
-    }
-  }
-
-  save_page(folder, "puzzle.svg", sheet_page)
+fn print_saved(names: [Text], folder: cli.File) {
+  print("Saved {wording.listed(names)} in {folder.text()}")
 }
 
 fn make_puzzle(options: Make) {
@@ -128,22 +100,11 @@ fn make_puzzle(options: Make) {
   sheet_page = sheet.draw(puzzle.table, puzzle.tubes, seed).xml()
   key_pages = key.draw(puzzle).map(page => page.xml())
 
-  save_pages(options.out.path(), sheet_page, key_pages)
+  names = saving.save_puzzle(options.out.path(), sheet_page, key_pages)
 
   print("Puzzle {seed} has {puzzle.table.size()} bottles and {puzzle.tubes.size} tubes.")
   warn_if_hard([puzzle])
-
-  key_names = List.filled_by(key_pages.size, index => key_page_name(index + 1))
-  print("Saved {wording.listed(["puzzle.svg"] + key_names)} in {options.out.text()}")
-}
-
-// The sheets go last, so that a failure can't leave new sheets beside the wrong answers.
-fn save_set(folder: Path, sheets: Str, answers: Str, keys: Str) {
-  io.make_folders(folder)
-  _lock = wait_for_turn(folder)
-  save_page(folder, "keys.html", keys)
-  save_page(folder, "answers.html", answers)
-  save_page(folder, "sheets.html", sheets)
+  print_saved(names, options.out)
 }
 
 fn make_set(options: Class) {
@@ -157,7 +118,7 @@ fn make_set(options: Class) {
   answers = booklet.bind(marking_list.title, marking_list.draw(table, set))
   keys = booklet.bind("The Unlabeled Bottles: Keys", set.flat_map(puzzle => key.draw(puzzle)))
 
-  save_set(options.out.path(), sheets, answers, keys)
+  names = saving.save_set(options.out.path(), sheets, answers, keys)
 
   numbers = wording.listed(set.map(puzzle => "{puzzle.seed}"))
   print("Made {set.size} sheets of {table.size()} bottles: puzzles {numbers}.")
@@ -170,7 +131,7 @@ fn make_set(options: Class) {
 
   warn_if_hard(set)
   if table.has_unsafe_pairs() { print(wording.bottles_warning) }
-  print("Saved sheets.html, answers.html and keys.html in {options.out.text()}")
+  print_saved(names, options.out)
 }
 
 fn print_invented(options: Invent) {
