@@ -8,6 +8,7 @@ import ./puzzles { Puzzle }
 import ./walkthrough { Stage }
 
 const title = "The Unlabeled Bottles: Key"
+pub const booklet_title = "The Unlabeled Bottles: Keys"
 const spacing = 10
 
 table Mark        | meaning: Str {

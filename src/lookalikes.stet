@@ -8,12 +8,29 @@ import ./labelings { Tube, fits }
 import ./reactions { Pair, Table }
 import ./search
 import ./symmetry
+import ./wording
 
 // The names in each of the table's `groups`, and of the untested pairs that may tell them apart.
 pub data Found {
   groups: List<List<Text>>,
   worth_testing: List<Text>,
   unsafe_to_test: List<Text>,  // Those of `worth_testing` that are marked unsafe.
+}
+
+// What the teacher is told when her table is refused.
+pub fn Found.messages(self) -> List<Text> {
+  var lines = @groups.map(names => "no available test can tell {wording.listed(names)} apart")
+  if not @worth_testing.is_empty() {
+    lines.push("it may help to test {@worth_testing.join(", ")}")
+  }
+
+  lines.push("leave some of those out, or add a liquid that reacts differently with them")
+  if not @unsafe_to_test.is_empty() {
+    pairs = wording.listed(@unsafe_to_test, "or")
+    lines.push("do not mix {pairs}, which you marked unsafe, but look up what would be seen")
+  }
+
+  lines
 }
 
 // Some mix-up that no test would reveal puts the other liquid's label on this one.

@@ -111,12 +111,10 @@ fn make_set(options: Class) {
   seed = options.seed else fresh_seed()
   table = read_or_invent(options.table, options.liquids, seed)
   set = class_set.make(table, seed, options.sheets)
-  sheets = booklet.bind(
-    "The Unlabeled Bottles",
-    set.map(puzzle => sheet.draw(table, puzzle.tubes, puzzle.seed)),
-  )
+  sheets =
+    booklet.bind(sheet.title, set.map(puzzle => sheet.draw(table, puzzle.tubes, puzzle.seed)))
   answers = booklet.bind(marking_list.title, marking_list.draw(table, set))
-  keys = booklet.bind("The Unlabeled Bottles: Keys", set.flat_map(puzzle => key.draw(puzzle)))
+  keys = booklet.bind(key.booklet_title, set.flat_map(puzzle => key.draw(puzzle)))
 
   names = saving.save_set(options.out.path(), sheets, answers, keys)
 
@@ -155,21 +153,6 @@ fn run() {
   }
 }
 
-fn describe_lookalikes(found: lookalikes.Found) -> List<Text> {
-  var lines = found.groups.map(names => "no available test can tell {wording.listed(names)} apart")
-  if not found.worth_testing.is_empty() {
-    lines.push("it may help to test {found.worth_testing.join(", ")}")
-  }
-
-  lines.push("leave some of those out, or add a liquid that reacts differently with them")
-  if not found.unsafe_to_test.is_empty() {
-    pairs = wording.listed(found.unsafe_to_test, "or")
-    lines.push("do not mix {pairs}, which you marked unsafe, but look up what would be seen")
-  }
-
-  lines
-}
-
 fn report(exit_code: u8, messages: [Text]) -> u8 {
   for message in messages {
     _ = io.report(exit_code, "bottles: {system.unquoted_line(message)}")
@@ -182,7 +165,7 @@ fn main() -> u8 {
   run() catch e {
     return match e {
       cli.Error(error) => report(2, ["{error} (see --help)"])
-      lookalikes.Found(found) => report(1, describe_lookalikes(found))
+      lookalikes.Found(found) => report(1, found.messages())
       table_file.Mistakes(mistakes) => report(2, mistakes.messages)
       io.Error(error) => report(2, ["{error}"])
     }

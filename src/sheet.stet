@@ -6,7 +6,7 @@ import ./labelings { Tube }
 import ./layout { Block, column, line, page_width, paragraph }
 import ./reactions { Table }
 
-const title = "The Unlabeled Bottles"
+pub const title = "The Unlabeled Bottles"
 
 // This takes the parts of a puzzle other than its answer, so that it can't give that away.
 pub fn draw(table: Table, tubes: [Tube], seed: Int) -> Html {
