@@ -156,13 +156,8 @@ fn group_leaders(table: Table) -> List<Int> {
   claim groups_only_lookalikes(table, result)
 
   tubes = labelings.every_test(table)
-  var grid = Grid(table.size()), leaders = List.filled_by(table.size(), liquid => Int(liquid))
-  _ = grid.deduce(table, tubes)
-
-  // If every mix of two families is unsafe, no tube links them. Unless the smaller family's members
-  // are twins, a search would try each order of them before it saw that the larger one had no room.
-  // This prevents that, but it would slow down some tables that have no marks.
-  if table.has_unsafe_pairs() { grid = search.without_hopeless(table, tubes, grid) }
+  var grid = starting_grid(table, tubes)
+  var leaders = List.filled_by(table.size(), liquid => Int(liquid))
   for bottle in 0..table.size() {
     for liquid in 0..table.size() {
       invariant is_grouped(table, leaders, (bottle, liquid))
@@ -185,6 +180,21 @@ fn group_leaders(table: Table) -> List<Int> {
   }
 
   leaders
+}
+
+// Crosses out what can be ruled out quickly, so that each search has less to try.
+fn starting_grid(table: Table, tubes: [Tube]) -> Grid {
+  claim every labeling: List<Int> {
+    if fits(table, tubes, labeling) { result.allows(labeling) }
+  }
+
+  var grid = Grid(table.size())
+  _ = grid.deduce(table, tubes)
+
+  // Marks can leave two families with no tube between them. A search may then try every order of
+  // one family before it finds that the other has no room, and `without_twins` is no help if the
+  // members differ. test/refusals.py has such a table. On others, this step often only adds time.
+  if table.has_unsafe_pairs() { search.without_obvious_dead_ends(table, tubes, grid) } else { grid }
 }
 
 fn merged(leaders: [Int], one: Int, other: Int) -> List<Int> {

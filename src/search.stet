@@ -1,4 +1,7 @@
 // Trial and error, for what deduction alone can't settle.
+//
+// A grid is stuck if it plainly has no room for a labeling. A cell is a dead end if assuming it
+// leaves no labeling that fits the tubes.
 import ./deduction { Cell, Grid, is_true }
 import ./labelings { Tube, fits, is_labeling }
 import ./reactions { Table }
@@ -13,7 +16,7 @@ pub fn find(table: Table, tubes: [Tube], start: Grid) -> List<Int>? {
 
   var grid = copy start
   _ = grid.deduce(table, tubes)
-  if is_dead_end(grid, table.size()) or is_overbooked(grid, table.size()) { return none }
+  if is_stuck(grid, table.size()) { return none }
   if next_guess(grid, table.size()) is some(guess) {
     return find(table, tubes, assuming(grid, guess))
       else find(table, tubes, without_twins(table, tubes, grid, guess))
@@ -51,8 +54,8 @@ pub fn has_no_rival(table: Table, tubes: [Tube], answer: [Int]) -> Bool {
   true
 }
 
-// Crosses out each cell that fails as soon as it's assumed, with no further guess.
-pub fn without_hopeless(table: Table, tubes: [Tube], start: Grid) -> Grid {
+// Crosses out each cell that leaves the grid stuck as soon as it's assumed, with no further guess.
+pub fn without_obvious_dead_ends(table: Table, tubes: [Tube], start: Grid) -> Grid {
   claim every labeling: List<Int> {
     if fits(table, tubes, labeling) and start.allows(labeling) { result.allows(labeling) }
   }
@@ -61,16 +64,22 @@ pub fn without_hopeless(table: Table, tubes: [Tube], start: Grid) -> Grid {
   for cell in start.open {
     var tried = assuming(grid, cell)
     _ = tried.deduce(table, tubes)
-    if is_dead_end(tried, table.size()) or is_overbooked(tried, table.size()) {
-      grid = without_twins(table, tubes, grid, cell)
-    }
+    if is_stuck(tried, table.size()) { grid = without_twins(table, tubes, grid, cell) }
   }
 
   grid
 }
 
+fn is_stuck(grid: Grid, count: Int) -> Bool {
+  claim every labeling: List<Int> {
+    if is_labeling(labeling, count) and grid.allows(labeling) { not result }
+  }
+
+  has_empty_line(grid, count) or is_overbooked(grid, count)
+}
+
 // Whether a bottle has no liquid left, or a liquid has no bottle.
-fn is_dead_end(grid: Grid, count: Int) -> Bool {
+fn has_empty_line(grid: Grid, count: Int) -> Bool {
   claim every labeling: List<Int> {
     if is_labeling(labeling, count) and grid.allows(labeling) { not result }
   }

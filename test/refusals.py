@@ -22,8 +22,8 @@ table += "".join(f"\nunsafe: {acid} + {base}" for acid in acids for base in base
 marked = subprocess.run(command, input=table, text=True, capture_output=True, timeout=30)
 assert (marked.returncode, marked.stderr) == (1, done.stderr)
 
-# This table needs search.without_hopeless, and takes minutes without it. Each liquid is untested with
-# the next in its family, so none has a twin, and the marks leave no tube that links the two families.
+# This table takes minutes without search.without_obvious_dead_ends. Each liquid is untested with the
+# next in its family, so none has a twin, and the marks leave no tube that links the two families.
 table += "".join(f"\n{one} + {other} = untested" for names in (acids, bases) for one, other in zip(names, names[1:]))
 no_twins = subprocess.run(command, input=table, text=True, capture_output=True, timeout=30)
 assert (no_twins.returncode, no_twins.stderr.splitlines()[:2]) == (1, done.stderr.splitlines()[:2])
