@@ -6,16 +6,16 @@ import ./layout { Block, line }
 import ./reactions { Table }
 import ./wording { letter }
 
-// The seed is on every page, so that a sheet can be matched with its key.
-pub fn masthead(title: Str, seed: Int, page_number: Text? = none) -> Block {
-  left = line(title, :title, :start)
-  var right = line("Puzzle {seed}", :body)
-  if page_number is some(words) { right = layout.row([right, line(words, :body)], 16) }
-  layout.row([left, right], layout.page_width - left.width - right.width, :center)
-}
+// The seed is on every page of a puzzle, so that a sheet can be matched with its key.
+pub fn masthead(title: Str, seed: Int?, page_number: Text? = none) -> Block {
+  var details = List<Block>()
+  if seed is some(number) { details.push(line("Puzzle {number}", :body)) }
+  if page_number is some(words) { details.push(line(words, :body)) }
 
-pub fn page_label(index: Int, page_count: Int) -> Text? {
-  if page_count > 1 { "Page {index + 1} of {page_count}" } else { none }
+  left = line(title, :title, :start)
+  if details.is_empty() { return left }
+  right = layout.row(details, 16)
+  layout.row([left, right], layout.page_width - left.width - right.width, :center)
 }
 
 // Puts the warning against sharing bottles above the content, if the table has a mark.

@@ -4,12 +4,12 @@ import ./deduction { Cell, Grid }
 import ./figures
 import ./layout { Block, column, line, page_width, paragraph, row }
 import ./narration
+import ./numbered_pages { Heading }
 import ./puzzles { Puzzle }
 import ./walkthrough { Stage }
 
 const title = "The Unlabeled Bottles: Key"
 pub const booklet_title = "The Unlabeled Bottles: Keys"
-const spacing = 10
 
 table Mark        | meaning: Str {
   crossed_now     | "crossed out at this tube"
@@ -20,22 +20,20 @@ table Mark        | meaning: Str {
 
 // Returns the SVG for each page.
 pub fn draw(puzzle: Puzzle) -> List<Html> {
-  heading = column([figures.masthead(title, puzzle.seed), legend()], spacing)
-  pages = layout.paginate(heading, sections(puzzle), spacing)
-  List.filled_by(pages.size, index => {
-    page_number = figures.page_label(index, pages.size)
-    var blocks: List<Block> = [figures.masthead(title, puzzle.seed, page_number)] + pages[index]
-    blocks.insert(if index == 0 { 2 } else { 1 }, legend())  // It goes below the shelf.
-    layout.full_page(title, column(blocks, spacing))
-  })
+  heading = Heading { title, seed: puzzle.seed, first_page_only: [shelf(puzzle)], guide: legend() }
+  numbered_pages.draw(heading, panels(puzzle), gap: 10)
 }
 
-// The shelf of answers, and then each panel with the line above it.
-fn sections(puzzle: Puzzle) -> List<List<Block>> {
+// Each bottle above the name of its liquid.
+fn shelf(puzzle: Puzzle) -> Block {
   labels =
     puzzle.answer.map(liquid => paragraph(puzzle.table.liquids[liquid], :label, 100, :center))
-  var all: List<List<Block>> = [[figures.bottle_shelf(labels, page_width)]]
-  var before = Grid(puzzle.table.size())
+  figures.bottle_shelf(labels, page_width)
+}
+
+// Each panel with the line above it.
+fn panels(puzzle: Puzzle) -> List<List<Block>> {
+  var all = List<List<Block>>(), before = Grid(puzzle.table.size())
   for index, stage in walkthrough.stages(puzzle) {
     all.push([divider(), panel(puzzle, index, before, stage)])
     before = stage.grid

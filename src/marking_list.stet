@@ -1,7 +1,8 @@
 // The teacher's list of a whole set's answers, with a row for each sheet.
 import markup
 import ./figures
-import ./layout { Block, column, line, page_width, paragraph, widest }
+import ./layout { Block, line, page_width, paragraph, widest }
+import ./numbered_pages { Heading }
 import ./puzzles { Puzzle }
 import ./reactions { Table }
 import ./wording { letter }
@@ -13,23 +14,9 @@ const name_box = Block { width: 140, height: 22 }
 // Returns the SVG for each page.
 pub fn draw(table: Table, set: [Puzzle]) -> List<Html> {
   rows = layout.ruled_rows(cells(table.liquids, set), padding, min_width: page_width)
-  column_headings = figures.with_bottles_warning(table, rows[0])
-  sections: List<List<Block>> = rows[1..].map(row => [copy row])
-  pages = layout.paginate(heading(column_headings, none), sections, 0)
-  List.filled_by(pages.size, index => {
-    page_number = figures.page_label(index, pages.size)
-    layout.full_page(title, column([heading(column_headings, page_number)] + pages[index], 0))
-  })
-}
-
-fn heading(column_headings: Block, page_number: Text?) -> Block {
-  var top = line(title, :title, :start)
-  if page_number is some(words) {
-    right = line(words, :body)
-    top = layout.row([copy top, right], page_width - top.width - right.width, :center)
-  }
-
-  column([top, copy column_headings], 10)
+  column_headings = rows[0]
+  heading = Heading { title, guide: figures.with_bottles_warning(table, column_headings) }
+  numbered_pages.draw(heading, rows[1..].map(row => [copy row]), gap: 0)
 }
 
 // The column headings, and then each sheet's row. The smaller styles would print below 9 points.
