@@ -49,6 +49,13 @@ expect parse(`blue glows "light"`).caption() == `blue, glows, "light"`
 expect not parse(`blue "light"`).is_same_as(parse("pale blue"))
 expect parse(`"light" blue`) == parse("pale blue")
 
+test "the words outside quotes are read by themselves, and the quoted ones are added to them" {
+  expect parse(`pale "fizzes" red`).caption() == "pale red, bubbles"
+  expect parse(`pale "dark" red`).caption() == `pale red, "dark"`
+  expect parse(`red "and"`).caption() == "red"
+  expect parse(`pale "red"`) fails :shade_alone
+}
+
 test "a quoted shade is read as it would be without quotes, or else stays a note" (seed: u32) {
   var rng = random.new(seed)
   shade = each("pale", "Light", "dark", "deep")
