@@ -41,7 +41,8 @@ pub data Look { color: Color? = none, effects: List<Effect> = [], note: Text = "
 
 pub type Problem = empty | unknown_word(Text) | two_colors | shade_alone | bad_quotes
 
-const unchanged = ["no change", "no reaction", "nothing"]
+const no_change = Look {}
+const no_change_phrases = ["no change", "no reaction", "nothing"]
 const filler_words = ["and", "with", "turns"]
 
 pub fn Color.words(self) -> Text {
@@ -77,53 +78,50 @@ pub fn Look.is_warning(self) -> Bool {
 // Reads a description such as `pale pink with bubbles "smells sour"`.
 pub fn parse(description: Str) -> Look {
   (before, note, after) = split_note(description)
-  unquoted = "{before} {after}"
-  if note.is_empty() { return parse_drawable(unquoted) }
-  drawn = parse_drawable(unquoted) catch :empty { Look {} }
-  if ends_with_loose_shade(note, after) { return Look { ..drawn, note } }
+  unquoted = words_in("{before} {after}")
+  if note.is_empty() { return no_change.with_words(unquoted) }
+  drawn = no_change.with_words(unquoted) catch :empty { no_change }
 
-  // Quotes alone mustn't make a different result, so the words in them are drawn if they can be.
-  outside = if drawn == Look {} { "" } else { drawn.caption() }
-  parse_drawable("{plainly(note)} {outside}") catch _ { Look { ..drawn, note } }
+  // Quotes alone mustn't make a different result, so the words in them are drawn too if they all
+  // can be. Otherwise none of them is, and they're kept as the note.
+  quoted = words_in(plainly(note))
+  drawn.with_words(quoted, following: words_in(after)) catch _ { Look { ..drawn, note } }
 }
 
-// In quotes or not, a shade only joins a color that comes straight after it.
-fn ends_with_loose_shade(note: Str, after: Str) -> Bool {
-  is_color_next = words_in(after).first() is some(next) and hue_named(next) is not none
-  words_in(plainly(note)).last() is some(last)
-    and shade_named(last) is not none
-    and not is_color_next
-}
+// Adds what the words describe, or fails if that can't be drawn. A shade needs a color straight
+// after it, which for the last word is the first of those `following`.
+fn Look.with_words(self, words: [Text], following: [Text] = []) -> Look {
+  if self == no_change {
+    if words.is_empty() { fail Problem.empty }
+    if no_change_phrases.has(words.join(" ")) { return no_change }
+  }
 
-// In lower case, without commas or filler words.
-fn words_in(description: Str) -> List<Text> {
-  lowered = unicode.lower(description).replace(",", " ")
-  unicode.words(lowered).filter(word => not filler_words.has(word)).map(word => Text(word))
-}
-
-fn parse_drawable(description: Str) -> Look {
-  words = words_in(description)
-  if words.is_empty() { fail Problem.empty }
-  if unchanged.has(words.join(" ")) { return Look {} }
-
-  var color: Color? = none, shade = Shade.plain, effects = List<Effect>()
-  for word in words {
-    if hue_named(word) is some(hue) {
-      if color is not none { fail Problem.two_colors }
-      color = Color { hue, shade }
-      shade = :plain
-    } else if shade is not :plain {
-      fail Problem.shade_alone
+  var hue = @color?.hue, shade = @color?.shade else Shade.plain, effects = copy @effects
+  for at, word in words {
+    if hue_named(word) is some(named) {
+      if hue is not none { fail Problem.two_colors }
+      hue = named
     } else if shade_named(word) is some(named) {
+      next = words.get(at + 1) else following.first() else fail Problem.shade_alone
+      if hue_named(next) is none { fail Problem.shade_alone }
+      if shade is not :plain { fail Problem.two_colors }
       shade = named
     } else {
       effects.push(effect_named(word) else fail Problem.unknown_word(word))
     }
   }
 
-  if shade is not :plain { fail Problem.shade_alone }
-  if color is not none and effects.has(:colorless) { fail Problem.two_colors }
-  Look { color, effects: Effect.all.filter(effect => effects.has(effect)) }
+  if hue is not none and effects.has(:colorless) { fail Problem.two_colors }
+  Look {
+    color: hue.map(known => Color { hue: known, shade }),
+    effects: Effect.all.filter(effect => effects.has(effect)),
+  }
+}
+
+// In lower case, without commas or filler words.
+fn words_in(description: Str) -> List<Text> {
+  lowered = unicode.lower(description).replace(",", " ")
+  unicode.words(lowered).filter(word => not filler_words.has(word)).map(word => Text(word))
 }
 
 // Returns the text before the quotes, inside them and after them.
