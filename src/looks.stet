@@ -1,7 +1,7 @@
 // What is seen in a test tube. A tube's picture and its caption are both made from one Look, so
 // they can't disagree.
 import unicode
-import ./wording { key_of, plainly, tidy }
+import ./typed_words { key_of, plainly, tidy }
 
 pub table Hue | rgb: (u8, u8, u8) {
   red         | (222, 52, 52)

@@ -2,7 +2,7 @@
 import unicode
 import ./looks { Look }
 import ./reactions { Pair, Table }
-import ./wording { key_of, plainly, tidy }
+import ./typed_words { key_of, plainly, tidy }
 
 // Each message is one thing for the teacher to mend.
 pub data Mistakes { messages: List<Text> }
