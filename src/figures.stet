@@ -19,9 +19,9 @@ pub fn masthead(title: Str, seed: Int?, page_number: Text? = none) -> Block {
 }
 
 // Puts the warning against sharing bottles above the content, if the table has a mark.
-pub fn with_bottles_warning(table: Table, take content: Block) -> Block {
+pub fn with_own_bottles_warning(table: Table, take content: Block) -> Block {
   if not table.has_unsafe_pairs() { return content }
-  layout.column([line(wording.bottles_warning, :heading, :start), content], 8)
+  layout.column([line(wording.own_bottles_warning, :heading, :start), content], 8)
 }
 
 pub fn observation(table: Table, tube: Tube, number: Int) -> Block {
@@ -37,14 +37,14 @@ pub fn observation(table: Table, tube: Tube, number: Int) -> Block {
 }
 
 // A row for each liquid and a column for each bottle.
-pub fn identity_grid(table: Table, mark: fn(Cell) -> Block) -> Block {
+pub fn identity_grid(table: Table, draw_cell: fn(Cell) -> Block) -> Block {
   var header: List<Block> = [line("Bottle", :small)]
   for bottle in 0..table.size() { header.push(line(letter(bottle), :label)) }
 
   var rows: List<List<Block>> = [header]
   for liquid, name in table.liquids {
     var cells: List<Block> = [layout.paragraph(name, :small, 150, :center)]
-    for bottle in 0..table.size() { cells.push(mark(Cell { bottle, liquid })) }
+    for bottle in 0..table.size() { cells.push(draw_cell(Cell { bottle, liquid })) }
     rows.push(cells)
   }
 

@@ -11,7 +11,7 @@ import ./walkthrough { Stage }
 const title = "The Unlabeled Bottles: Key"
 pub const booklet_title = "The Unlabeled Bottles: Keys"
 
-table Mark        | meaning: Str {
+table Symbol      | meaning: Str {
   crossed_now     | "crossed out at this tube"
   crossed_earlier | "crossed out earlier"
   identified      | "identified"
@@ -45,7 +45,7 @@ fn panels(puzzle: Puzzle) -> List<List<Block>> {
 fn panel(puzzle: Puzzle, index: Int, before: Grid, stage: Stage) -> Block {
   picture = figures.observation(puzzle.table, puzzle.tubes[index], index + 1)
   tube = picture.centered_in(max(picture.width, 90), picture.height)
-  grid = figures.identity_grid(puzzle.table, cell => mark_of(cell, before, stage.grid).picture())
+  grid = figures.identity_grid(puzzle.table, cell => symbol_of(cell, before, stage.grid).picture())
 
   gap = 16
   text_width = max(page_width - tube.width - grid.width - 2 * gap, grid.width)
@@ -54,14 +54,14 @@ fn panel(puzzle: Puzzle, index: Int, before: Grid, stage: Stage) -> Block {
   row([tube, grid, column(reasons, 6)], gap)
 }
 
-fn mark_of(cell: Cell, before: Grid, after: Grid) -> Mark {
+fn symbol_of(cell: Cell, before: Grid, after: Grid) -> Symbol {
   if not before.open.has(cell) { return :crossed_earlier }
   if not after.open.has(cell) { return :crossed_now }
   if after.of_bottle(cell.bottle).size == 1 { :identified } else { :open }
 }
 
-// The marks differ in shape and weight, and use no color.
-fn Mark.picture(self) -> Block {
+// The symbols differ in shape and weight, and use no color.
+fn Symbol.picture(self) -> Block {
   svg: Html = match self {
     :crossed_now => "<path d='M4 3l10 10M4 13l10-10' stroke='#000' stroke-width='2.5'/>"
     :crossed_earlier => "<path d='M5 4l8 8M5 12l8-8' stroke='#999'/>"
@@ -74,7 +74,9 @@ fn Mark.picture(self) -> Block {
 
 fn legend() -> Block {
   row(
-    Mark.all.map(mark => row([mark.picture().framed(), line(mark.meaning, :small, :start)], 6)),
+    Symbol.all.map(
+      symbol => row([symbol.picture().framed(), line(symbol.meaning, :small, :start)], 6)
+    ),
     16,
   )
 }

@@ -2,7 +2,7 @@ import ./invention
 import ./model { letter }
 import ./reading { Area, size_of }
 
-// The words that the page's legend puts beside each mark.
+// The words that the page's legend puts beside each symbol.
 fn Area.meanings(self) -> Map<List<Text>, Text> {
   samples = copy @frames()[..4]
   Map.of(samples, sample => {

@@ -70,7 +70,7 @@ pub fn Look.is_same_as(self, other: Look) -> Bool {
 }
 
 // The teacher may think that such a note keeps the mix out of the tubes.
-pub fn Look.is_warning(self) -> Bool {
+pub fn Look.says_not_to_mix(self) -> Bool {
   key = key_of(@note)
   key.contains(key_of("do not mix")) or key.contains(key_of("unsafe"))
 }

@@ -83,7 +83,7 @@ fn check_table(table: Table) {
   print("All {table.size()} liquids can be told apart.")
 }
 
-fn warn_if_hard(made: [Puzzle]) {
+fn say_if_hard(made: [Puzzle]) {
   if made.any(puzzle => selection.method_for(puzzle.table, puzzle.tubes) is :trial) {
     print("This table makes a hard puzzle, which needs some trial and error.")
   }
@@ -103,7 +103,7 @@ fn make_puzzle(options: Make) {
   names = saving.save_puzzle(options.out.path(), sheet_page, key_pages)
 
   print("Puzzle {seed} has {puzzle.table.size()} bottles and {puzzle.tubes.size} tubes.")
-  warn_if_hard([puzzle])
+  say_if_hard([puzzle])
   print_saved(names, options.out)
 }
 
@@ -127,8 +127,8 @@ fn make_set(options: Class) {
     print("{table.size()} liquids allow only {answer_count} answers, so some are repeated.")
   }
 
-  warn_if_hard(set)
-  if table.has_unsafe_pairs() { print(wording.bottles_warning) }
+  say_if_hard(set)
+  if table.has_unsafe_pairs() { print(wording.own_bottles_warning) }
   print_saved(names, options.out)
 }
 

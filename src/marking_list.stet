@@ -15,7 +15,7 @@ const name_box = Block { width: 140, height: 22 }
 pub fn draw(table: Table, set: [Puzzle]) -> List<Html> {
   rows = layout.ruled_rows(cells(table.liquids, set), padding, min_width: page_width)
   column_headings = rows[0]
-  heading = Heading { title, guide: figures.with_bottles_warning(table, column_headings) }
+  heading = Heading { title, guide: figures.with_own_bottles_warning(table, column_headings) }
   numbered_pages.draw(heading, rows[1..].map(row => [copy row]), gap: 0)
 }
 

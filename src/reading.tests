@@ -1,5 +1,5 @@
 // Reads a finished page back, so that tests can check what a person would see. It goes by where
-// things are, so a mark belongs to the name that it's level with, whatever the order in the file.
+// things are, so a symbol belongs to the name that it's level with, whatever the order in the file.
 import ./glassware
 import ./looks
 

@@ -58,7 +58,10 @@ fn tube_rack(table: Table, tubes: [Tube]) -> Block {
   pictures =
     List.filled_by(tubes.size, index => figures.observation(table, tubes[index], index + 1))
   rack = layout.shelves(pictures, page_width, 36)
-  figures.with_bottles_warning(table, rack.centered_in(max(rack.width, page_width), rack.height))
+  figures.with_own_bottles_warning(
+    table,
+    rack.centered_in(max(rack.width, page_width), rack.height),
+  )
 }
 
 fn work_area(table: Table) -> Block {

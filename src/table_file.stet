@@ -24,9 +24,11 @@ const start_hint = "begin with a line such as \"liquids: vinegar, milk, water\""
 const comment_hint = "a comment needs a line of its own"
 
 pub fn parse(text: Str) -> Table {
-  // A result only warns against a mix that's marked, and so can never be pictured.
+  // A result only says not to mix a pair that's marked, and so can never be pictured.
   claim every pair: Pair {
-    if succeeds and result.mix(pair.0, pair.1) is some(look) and result.looks[look].is_warning() {
+    if succeeds
+        and result.mix(pair.0, pair.1) is some(look)
+        and result.looks[look].says_not_to_mix() {
       result.is_unsafe(pair.0, pair.1)
     }
   }
@@ -149,7 +151,8 @@ spec fn Draft.given(self, pair: Pair) -> Look? {
   if entry is some(:seen(look)) { look } else { none }
 }
 
-// A forgotten pair is a mistake, since a guess at it could contradict the real lesson.
+// Fails with every pair that has no result, since a guess at one could contradict the real lesson,
+// and then with every pair whose result says not to mix it but that has no mark.
 fn Draft.finish(self) -> Table {
   claim if succeeds {
     result.liquids == @liquids and result.marks_just(@unsafe_pairs)
@@ -187,10 +190,10 @@ fn Draft.finish(self) -> Table {
   table
 }
 
-// A message for each pair whose result warns against it, though it could be pictured.
+// A message for each pair whose result says not to mix it, though it could be pictured.
 fn missing_marks(table: Table) -> List<Text> {
   reactions.pairs(table.size())
-    .filter(pair => table.mix(pair.0, pair.1) is some(look) and table.looks[look].is_warning())
+    .filter(pair => table.mix(pair.0, pair.1) is some(look) and table.looks[look].says_not_to_mix())
     .filter(pair => not table.is_unsafe(pair.0, pair.1))
     .map(pair => "to keep this mix out of the tubes, add the line unsafe: {table.pair_name(pair)}")
 }

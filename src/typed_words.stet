@@ -9,13 +9,13 @@ pub fn key_of(typed: Str) -> Text { unicode.name_key(plainly(typed).replace(" ",
 
 // The same words, without their typography or a closing period.
 pub fn plainly(typed: Str) -> Text {
-  // NFKC spells out signs such as ℃ and ₂. It would spoil some marks, and it brings in others.
-  spelled_out = with_plain_marks(unicode.nfkc(with_plain_marks(typed)))
+  // NFKC spells out signs such as ℃ and ₂. It would spoil some punctuation, and it brings in more.
+  spelled_out = with_plain_punctuation(unicode.nfkc(with_plain_punctuation(typed)))
   tidy(spelled_out).trim_suffix(".")
 }
 
-// Puts one mark for all those that look like it, and leaves out what doesn't print.
-fn with_plain_marks(typed: Str) -> Text {
+// Puts one character for all those that look like it, and leaves out what doesn't print.
+fn with_plain_punctuation(typed: Str) -> Text {
   var plain = ""
   for character in tidy(typed).chars {
     if unicode.is_default_ignorable(character) or character.is_unsafe_to_print() { continue }

@@ -1,7 +1,8 @@
 // Phrases that the messages and the pages share.
 
 // For any table with a mark. Each puzzle has its own answer, so another's bottles may be unsafe.
-pub const bottles_warning = "A sheet is safe only with bottles filled for its own puzzle number."
+pub const own_bottles_warning =
+  "A sheet is safe only with bottles filled for its own puzzle number."
 
 // Writes a list as in "milk, water and vinegar".
 pub fn listed(items: [Text], conjunction: Str = "and") -> Text {
